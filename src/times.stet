@@ -1,0 +1,89 @@
+// Reads and writes times, without rounding. The engineer picks the unit, and the program counts in
+// ticks, which are millionths of it.
+import ./fraction { Fraction, Positive }
+
+const places = 6
+const ticks_per_unit = 1_000_000
+
+// These limits keep every product of a time and a denominator inside an i128. An interval's limit
+// is the higher, because a cycle may be longer than the route.
+pub const max_time = 1_000_000_000
+const max_interval = 10 * max_time
+
+pub type Ticks = Int where 0 <= it <= max_time * ticks_per_unit
+
+// Reads a time of the line, such as "40" or "2.5".
+pub fn parse_time(text: Str) -> Ticks? {
+  units = try parse_decimal(text)
+  ticks = units.numerator * ticks_per_unit
+  if ticks % units.denominator != 0 { return none }
+  Ticks.of(try Int.of(ticks / units.denominator))
+}
+
+// Reads a positive number of units, such as "33.5", "100/3" or "33 1/3", and returns it in ticks.
+pub fn parse_interval(text: Str) -> Fraction? {
+  units = try match text.words().list() {
+    [word] => if word.has('/') { parse_ratio(word) } else { parse_decimal(word) }
+    [whole, ratio] => parse_mixed(whole, ratio)
+    else => none
+  }
+
+  if not (0 < units.numerator <= i128(max_interval) * units.denominator) { return none }
+  Fraction { numerator: units.numerator * ticks_per_unit, denominator: units.denominator }
+}
+
+fn parse_decimal(text: Str) -> Fraction? {
+  (whole, after_point) = text.cut('.')
+  decimals = after_point else "0"
+  part = Fraction {
+    numerator: try decimals.parse_digits(10),
+    denominator: try 10.checked_pow(decimals.size),
+  }
+
+  add_whole(try whole.parse_digits(10), part)
+}
+
+fn parse_ratio(text: Str) -> Fraction? {
+  (above, some(below)) = text.cut('/') else return none
+  Fraction {
+    numerator: try above.parse_digits(10),
+    denominator: try Positive.of(try below.parse_digits(10)),
+  }
+}
+
+fn parse_mixed(whole: Str, ratio: Str) -> Fraction? {
+  part = try parse_ratio(ratio)
+  if part.numerator >= part.denominator { return none }
+  add_whole(try whole.parse_digits(10), part)
+}
+
+fn add_whole(whole: Int, part: Fraction) -> Fraction? {
+  if whole > max_interval { return none }
+  Fraction { ..part, numerator: i128(whole) * part.denominator + part.numerator }
+}
+
+// Writes a number of ticks in units: as a decimal if it's a whole number of ticks, and otherwise as
+// a mixed number such as "33 1/3".
+pub fn show(ticks: Fraction) -> Text {
+  require ticks.numerator >= 0
+
+  per_unit = i128(ticks.denominator) * ticks_per_unit
+  whole = ticks.numerator / per_unit
+  rest = ticks.numerator % per_unit
+  if rest == 0 { return "{whole}" }
+  if rest % ticks.denominator == 0 {
+    var decimals = Int(rest / ticks.denominator).zero_pad(places)
+    while decimals.ends_with("0") { _ = decimals.pop() }
+    return "{whole}.{decimals}"
+  }
+
+  divisor = gcd(rest, per_unit)
+  ratio = "{rest / divisor}/{per_unit / divisor}"
+  if whole == 0 { ratio } else { "{whole} {ratio}" }
+}
+
+pub fn show_ticks(ticks: Int) -> Text { show(Fraction { numerator: ticks }) }
+
+fn gcd(a: i128, b: i128) -> i128 {
+  if b == 0 { a } else { gcd(b, a % b) }
+}
