@@ -1,0 +1,156 @@
+// Reads the file that describes a line: first the route, and then the table of empty travel times.
+import ./line { Line, Move, Shortcut }
+import ./times { Ticks, max_time, parse_time, show_ticks }
+
+pub data Mistake { line_number: Int, message: Text }
+
+// A line of the file that has more than a comment on it.
+data Row { number: Int, words: List<Text> } where words.size > 0
+
+data Rows { all: List<Row>, taken: Size = 0, last_line_number: Int }
+
+// A move whose stations are still names. Each row is the one that names the station.
+data Leg { from: Row, to: Row, start: Ticks, end: Ticks }
+
+data Table { stations: List<Text>, times: List<List<Ticks>>, row_numbers: List<Int> }
+
+pub fn parse(text: Str) -> Line {
+  var rows = split_rows(text.trim_prefix("\u{feff}"))
+  legs = read_route(edit rows)
+  empty = read_table(edit rows)
+  moves = legs.map(leg => Move {
+    from: empty.station_of(leg.from),
+    to: empty.station_of(leg.to),
+    start: leg.start,
+    end: leg.end,
+  })
+
+  Line(empty.stations, moves, empty.times) catch shortcut {
+    fail empty.explain(shortcut, moves[shortcut.via])
+  }
+}
+
+fn split_rows(text: Str) -> Rows {
+  lines = text.lines()
+  var all = List<Row>()
+  for index, text_line in lines {
+    words: List<Text> = text_line.cut('#').0.words().map(word => "{word}")
+    if words.is_empty() { continue }
+    row = Row { number: index + 1, words }
+    if words.any(word => word.char_list().any(char => char.is_unsafe_to_print())) {
+      fail row.mistake("there's a control character here")
+    }
+
+    all.push(row)
+  }
+
+  Rows { all, last_line_number: max(lines.size, 1) }
+}
+
+fn Rows.next(edit self, expected: Str) -> Row {
+  row = @all.get(@taken)
+    else fail Mistake { line_number: @last_line_number, message: "the file ends before {expected}" }
+
+  @taken += 1
+  row
+}
+
+fn Row.mistake(self, message: Str) -> Mistake { Mistake { line_number: @number, message } }
+
+fn Row.is_step(self, keyword: Str, operands: Int) -> Bool {
+  @words[0] == keyword and @words.size == operands + 1
+}
+
+fn Row.station(self) -> Str { @words[1] }
+
+fn Row.time(self, word: Str) -> Ticks {
+  parse_time(word)
+    else fail @mistake("`{word}` isn't a time from 0 to {max_time} with at most 6 decimal places")
+}
+
+// Returns when the move or soak on this row ends.
+fn Row.end_after(self, start: Ticks) -> Ticks {
+  Ticks.of(start + @time(@words[@words.size - 1]))
+    else fail @mistake("the route takes longer than {max_time}")
+}
+
+fn read_route(edit rows: Rows) -> List<Leg> {
+  load = rows.next("`load STATION`")
+  if not load.is_step("load", 1) { fail load.mistake("expected `load STATION`") }
+
+  var legs = List<Leg>(), from = load, start: Ticks = 0
+  loop {
+    move = rows.next("`move TIME`")
+    if not move.is_step("move", 1) { fail move.mistake("expected `move TIME`") }
+    end = move.end_after(start)
+    if end == start { fail move.mistake("a move has to take some time") }
+
+    expected = "`soak TANK TIME` or `unload STATION`"
+    to = rows.next(expected)
+    legs.push(Leg { from, to, start, end })
+    if to.is_step("unload", 1) { break }
+    if not to.is_step("soak", 2) { fail to.mistake("expected {expected}") }
+    start = to.end_after(end)
+    from = to
+  }
+
+  unload = legs[legs.size - 1].to
+  for leg in legs[1..] {
+    tank = leg.from.station()
+    if tank == load.station() or tank == unload.station() {
+      fail leg.from.mistake("{tank} loads or unloads, so it can't also be a tank")
+    }
+  }
+
+  legs
+}
+
+fn read_table(edit rows: Rows) -> Table {
+  expected = "`empty` and the names of the stations"
+  header = rows.next(expected)
+  if header.words[0] != "empty" { fail header.mistake("expected {expected}") }
+  stations = copy header.words[1..]
+  var seen = Set<Text>()
+  for name in stations {
+    if seen.has(name) { fail header.mistake("{name} has two columns") }
+    seen.add(name)
+  }
+
+  var times = List<List<Ticks>>(), row_numbers = List<Int>()
+  for index, name in stations {
+    row = rows.next("the row for {name}")
+    if not row.is_step(name, stations.size) {
+      fail row.mistake("expected `{name}` and {stations.size.with_noun("time", "times")}")
+    }
+
+    row_times = row.words[1..].map(word => row.time(word))
+    if row_times[index] != 0 {
+      fail row.mistake("the time from {name} to itself has to be 0")
+    }
+
+    times.push(row_times)
+    row_numbers.push(row.number)
+  }
+
+  if rows.all.get(rows.taken) is some(extra) {
+    fail extra.mistake("expected nothing after the table's last row")
+  }
+
+  Table { stations, times, row_numbers }
+}
+
+fn Table.station_of(self, row: Row) -> Size {
+  @stations.find_where(name => name == row.station())
+    else fail row.mistake("{row.station()} isn't in the table of empty travel times")
+}
+
+fn Table.explain(self, shortcut: Shortcut, via: Move) -> Mistake {
+  direct = @times[shortcut.from][shortcut.to]
+  indirect = @times[shortcut.from][via.from] + (via.end - via.start) + @times[via.to][shortcut.to]
+  Mistake {
+    line_number: @row_numbers[shortcut.from],
+    message: "empty travel from {@stations[shortcut.from]} to {@stations[shortcut.to]} takes "
+      + "{show_ticks(direct)}, but the hoist could get there in {show_ticks(indirect)} by way of "
+      + "move {shortcut.via + 1}",
+  }
+}

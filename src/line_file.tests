@@ -1,0 +1,67 @@
+const sample = """
+  load Dock  # A comment.
+  move 3
+  soak Rinse 10.5
+
+  move 4
+  unload Dock
+  empty Rinse Dock Spare
+  Rinse 0 2 9
+  Dock 1 0 9
+  Spare 9 9 0
+  """
+
+// What the reader says once a part of the sample is replaced.
+fn complaint(part: Str, replacement: Str) -> Text {
+  _ = parse(sample.replace(part, replacement)) catch e { return "{e.line_number}: {e.message}" }
+  "accepted"
+}
+
+test "reads the route and the table, whose rows are where the hoist starts" {
+  read = parse(each("", "\u{feff}") + sample.replace("\n", each("\n", "\r\n")))
+  expect read.stations == ["Rinse", "Dock", "Spare"]
+  expect read.moves == [
+    Move { from: 1, to: 0, start: 0, end: 3_000_000 },
+    Move { from: 0, to: 1, start: 13_500_000, end: 17_500_000 },
+  ]
+  expect read.travel(0, 0) == 2_000_000 and read.travel(1, 1) == 1_000_000
+}
+
+test "a mistake in the route is reported with its line" {
+  expect complaint(sample, "") == "1: the file ends before `load STATION`"
+  expect complaint("load Dock  #", "lode Dock #") == "1: expected `load STATION`"
+  expect complaint("move 3", "move") == "2: expected `move TIME`"
+  expect complaint("move 3", "move 0") == "2: a move has to take some time"
+  expect complaint("move 3", "move -3")
+    == "2: `-3` isn't a time from 0 to 1000000000 with at most 6 decimal places"
+  expect complaint("10.5", "999999998") == "3: the route takes longer than 1000000000"
+  expect complaint("10.5", "10 5") == "3: expected `soak TANK TIME` or `unload STATION`"
+  expect complaint("soak Rinse", "soak Rins") == "3: Rins isn't in the table of empty travel times"
+  expect complaint("soak Rinse", "soak \u{1b}") == "3: there's a control character here"
+  expect complaint("load Dock  #", "load Rinse #")
+    == "3: Rinse loads or unloads, so it can't also be a tank"
+  expect complaint("unload Dock", "unload Rinse")
+    == "3: Rinse loads or unloads, so it can't also be a tank"
+}
+
+test "a mistake in the table is reported with its line" {
+  expect complaint("empty", "move") == "7: expected `empty` and the names of the stations"
+  expect complaint("Dock Spare", "Dock Dock") == "7: Dock has two columns"
+  expect complaint("Rinse 0 2 9", "Rinse 0 2") == "8: expected `Rinse` and 3 times"
+  expect complaint("Rinse 0 2 9", "Dock 0 2 9") == "8: expected `Rinse` and 3 times"
+  expect complaint("Dock 1 0", "Dock 1 1") == "9: the time from Dock to itself has to be 0"
+  expect complaint("\nSpare 9 9 0", "") == "9: the file ends before the row for Spare"
+  expect complaint("9 9 0", "9 9 0\nmove 1") == "11: expected nothing after the table's last row"
+  expect complaint("Rinse 0 2", "Rinse 0 20")
+    == "8: empty travel from Rinse to Dock takes 20, but the hoist could get there in 4 by way of move 2"
+}
+
+test "a damaged file is read or refused, and never crashes the reader" (position: u16, byte: u8?) {
+  var bytes = copy sample.bytes
+  at = Int(position) % bytes.size
+  if byte is some(new_byte) { bytes[at] = new_byte } else { bytes.truncate(at) }
+  _ = parse(bytes.utf8_lossy()) catch e {
+    expect 1 <= e.line_number <= 11
+    return
+  }
+}
