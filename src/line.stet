@@ -76,4 +76,29 @@ pub fn Line.travel(self, after_move: Size, to_move: Size) -> Ticks {
 }
 
 // How long a basket is on the line.
-pub fn Line.route_time(self) -> Ticks { @moves[@moves.size - 1].end }
+pub fn Line.route_time(self) -> Ticks {
+  claim every move in @moves { move.end <= result }
+
+  @moves[@moves.size - 1].end
+}
+
+// The least time by which one basket's launch has to follow another's, if the hoist is to do the
+// earlier basket's `leading` move and then the later basket's `following` move. It may be negative.
+pub fn Line.lag_needed(self, leading: Size, following: Size) -> Int {
+  require leading < @moves.size, following < @moves.size
+
+  @moves[leading].end + @travel(leading, following) - @moves[following].start
+}
+
+pub fn Line.longest_travel(self) -> Ticks {
+  claim every a in 0..@moves.size {
+    every b in 0..@moves.size { @travel(a, b) <= result }
+  }
+
+  var longest: Ticks = 0
+  for a in 0..@moves.size {
+    for b in 0..@moves.size { longest = max(longest, @travel(a, b)) }
+  }
+
+  longest
+}

@@ -82,7 +82,7 @@ pub fn show(ticks: Fraction) -> Text {
   if whole == 0 { ratio } else { "{whole} {ratio}" }
 }
 
-pub fn show_ticks(ticks: Int) -> Text { show(Fraction { numerator: ticks }) }
+pub fn show_ticks(ticks: Int) -> Text { show(fraction.whole(ticks)) }
 
 fn gcd(a: i128, b: i128) -> i128 {
   if b == 0 { a } else { gcd(b, a % b) }

@@ -1,0 +1,89 @@
+// Tests one interval, and finds the two moves or soaks that rule it out.
+import ./fraction { Fraction, exactly, whole }
+import ./line { Line }
+import ./safety { hoist_clashes, is_safe, is_safe_lag, tank_clashes }
+
+pub type Resource = hoist | tank
+
+// `first` and `second` are moves for the hoist, and soaks for a tank. The second belongs to the
+// basket that's launched `cycles` cycles after the first's.
+pub data Clash { over: Resource, first: Size, second: Size, cycles: Int }
+
+pub spec fn Clash.happens(self, line: Line, interval: Fraction) -> Bool {
+  lag = interval.exact().times(@cycles)
+  @cycles >= 1 and match @over {
+    :hoist => hoist_clashes(line, @first, @second, lag)
+    :tank => tank_clashes(line, @first, @second, lag)
+  }
+}
+
+// Returns a clash between the closest two baskets that have one, over a tank if there's a choice.
+pub fn find(line: Line, interval: Fraction) -> Clash? {
+  require interval.numerator > 0
+
+  claim (result is none) == is_safe(line, interval.exact())
+  claim if result is some(clash) { clash.happens(line, interval) }
+
+  // After this, the first basket has left and the hoist can be anywhere.
+  horizon = whole(line.route_time() + line.longest_travel())
+  var cycles = 1
+  while interval.times(cycles).is_below(horizon) {
+    invariant cycles >= 1
+    invariant every done in 1..cycles { is_safe_lag(line, interval.exact().times(done)) }
+
+    lag = interval.times(cycles)
+    if soaks_that_clash(line, lag) is some((first, second)) {
+      return Clash { over: :tank, first, second, cycles }
+    }
+
+    if moves_that_clash(line, lag) is some((first, second)) {
+      return Clash { over: :hoist, first, second, cycles }
+    }
+
+    cycles += 1
+  }
+
+  none
+}
+
+fn soaks_that_clash(line: Line, lag: Fraction) -> (Size, Size)? {
+  claim if result is some((first, second)) { tank_clashes(line, first, second, lag.exact()) }
+  claim if result is none {
+    every first in 0..line.moves.size {
+      every second in 0..line.moves.size { not tank_clashes(line, first, second, lag.exact()) }
+    }
+  }
+
+  for first in 0..line.soak_count() {
+    for second in 0..line.soak_count() {
+      a = line.soak(first)
+      b = line.soak(second)
+      if a.tank != b.tank { continue }
+      if not lag.is_below(whole(a.start - b.end)) and not whole(a.end - b.start).is_below(lag) {
+        return (first, second)
+      }
+    }
+  }
+
+  none
+}
+
+fn moves_that_clash(line: Line, lag: Fraction) -> (Size, Size)? {
+  claim if result is some((first, second)) { hoist_clashes(line, first, second, lag.exact()) }
+  claim if result is none {
+    every first in 0..line.moves.size {
+      every second in 0..line.moves.size { not hoist_clashes(line, first, second, lag.exact()) }
+    }
+  }
+
+  for first in 0..line.moves.size {
+    for second in 0..line.moves.size {
+      if whole(-line.lag_needed(second, first)).is_below(lag)
+          and lag.is_below(whole(line.lag_needed(first, second))) {
+        return (first, second)
+      }
+    }
+  }
+
+  none
+}
