@@ -18,6 +18,10 @@ pub fn Fraction.times(self, factor: Int) -> Fraction {
   Fraction { ..self, numerator: @numerator * factor }
 }
 
+pub fn Fraction.plus(self, number: Int) -> Fraction {
+  Fraction { ..self, numerator: @numerator + i128(number) * @denominator }
+}
+
 // A fraction of any size, so that a claim can cover every interval.
 pub spec data Rational { numerator: Int, denominator: Int } where denominator > 0
 

@@ -8,7 +8,7 @@ const ticks_per_unit = 1_000_000
 // These limits keep every product of a time and a denominator inside an i128. An interval's limit
 // is the higher, because a cycle may be longer than the route.
 pub const max_time = 1_000_000_000
-const max_interval = 10 * max_time
+pub const max_interval = 10 * max_time
 
 pub type Ticks = Int where 0 <= it <= max_time * ticks_per_unit
 

@@ -1,0 +1,64 @@
+// Words the results. Moves, soaks and baskets are numbered from 1.
+import ./clash { Clash }
+import ./fraction { Fraction, whole }
+import ./line { Line }
+import ./times { show, show_ticks }
+
+pub fn rejection(line: Line, interval: Fraction, clash: Clash) -> Text {
+  lag = interval.times(clash.cycles)
+  (first, second, problem) = match clash.over {
+    :hoist => (
+      move_text(line, clash.first, whole(0)),
+      move_text(line, clash.second, lag),
+      hoist_problem(line, clash, lag),
+    )
+    :tank => (
+      soak_text(line, clash.first, whole(0)),
+      soak_text(line, clash.second, lag),
+      "{line.stations[line.soak(clash.first).tank]} would hold both baskets at once.",
+    )
+  }
+
+  """
+    An interval of {show(interval)} is forbidden.
+    Baskets 1 and {clash.cycles + 1} enter {clash.cycles.with_noun("cycle", "cycles")} apart, at 0 and {show(lag)}.
+      Basket 1: {first}
+      Basket {clash.cycles + 1}: {second}
+    {problem}
+
+    """
+}
+
+fn move_text(line: Line, index: Size, launch: Fraction) -> Text {
+  move = line.moves[index]
+  "move {index + 1} ({trip(line, move.from, move.to)}) {during(launch, move.start, move.end)}"
+}
+
+fn soak_text(line: Line, index: Size, launch: Fraction) -> Text {
+  soak = line.soak(index)
+  "soak {index + 1} ({line.stations[soak.tank]}) {during(launch, soak.start, soak.end)}"
+}
+
+fn trip(line: Line, from: Size, to: Size) -> Text { "{line.stations[from]} to {line.stations[to]}" }
+
+fn during(launch: Fraction, start: Int, end: Int) -> Text {
+  "from {show(launch.plus(start))} to {show(launch.plus(end))}"
+}
+
+fn hoist_problem(line: Line, clash: Clash, lag: Fraction) -> Text {
+  first = line.moves[clash.first]
+  second = line.moves[clash.second]
+  gap_after_first = lag.plus(second.start - first.end)
+  gap_after_second = lag.times(-1).plus(first.start - second.end)
+  if gap_after_first.numerator >= 0 { return too_far(line, first.to, second.from, gap_after_first) }
+  if gap_after_second.numerator >= 0 {
+    return too_far(line, second.to, first.from, gap_after_second)
+  }
+
+  "The hoist would have to carry both at once."
+}
+
+fn too_far(line: Line, from: Size, to: Size, gap: Fraction) -> Text {
+  "Between them, the hoist needs {show_ticks(line.empty_times[from][to])} to travel empty from "
+    + "{trip(line, from, to)}, and has {show(gap)}."
+}
