@@ -18,6 +18,12 @@ pub fn Fraction.times(self, factor: Int) -> Fraction {
   Fraction { ..self, numerator: @numerator * factor }
 }
 
+pub fn Fraction.divided_by(self, divisor: Positive) -> Fraction {
+  claim result.numerator == @numerator and result.exact() == @exact().divided_by(divisor)
+
+  Fraction { ..self, denominator: @denominator * divisor }
+}
+
 pub fn Fraction.plus(self, number: Int) -> Fraction {
   Fraction { ..self, numerator: @numerator + i128(number) * @denominator }
 }
@@ -32,11 +38,43 @@ pub spec fn Fraction.exact(self) -> Rational {
 pub spec fn exactly(number: Int) -> Rational { Rational { numerator: number, denominator: 1 } }
 
 pub spec fn Rational.is_below(self, other: Rational) -> Bool {
+  opaque
+
   @numerator * other.denominator < other.numerator * @denominator
 }
 
 pub spec fn Rational.times(self, factor: Int) -> Rational {
   Rational { numerator: @numerator * factor, denominator: @denominator }
+}
+
+pub spec fn Rational.divided_by(self, divisor: Int) -> Rational {
+  require divisor > 0
+
+  Rational { numerator: @numerator, denominator: @denominator * divisor }
+}
+
+// With these lemmas, a proof can treat `is_below` as an order, and needn't multiply anything out.
+pub proof fn below_is_one_way(a: Rational, b: Rational) {
+  about a.is_below(b)
+  claim not (a.is_below(b) and b.is_below(a))
+}
+
+pub proof fn below_chains(a: Rational, b: Rational, c: Rational) {
+  about a.is_below(b), b.is_below(c)
+  claim if a.is_below(b) and not c.is_below(b) { a.is_below(c) }
+  claim if not b.is_below(a) and b.is_below(c) { a.is_below(c) }
+  claim if not b.is_below(a) and not c.is_below(b) { not c.is_below(a) }
+}
+
+pub proof fn dividing_keeps_order(a: Rational, b: Rational, divisor: Int) {
+  require divisor > 0
+  claim a.divided_by(divisor).is_below(b.divided_by(divisor)) == a.is_below(b)
+}
+
+pub proof fn dividing_undoes_multiplying(a: Rational, b: Rational, factor: Int) {
+  require factor > 0
+  claim a.divided_by(factor).is_below(b) == a.is_below(b.times(factor))
+  claim b.is_below(a.divided_by(factor)) == b.times(factor).is_below(a)
 }
 
 expect Fraction { numerator: 100, denominator: 3 }.is_below(whole(34))
