@@ -1,0 +1,213 @@
+// Derives the forbidden launch intervals, and from them the permitted ones.
+//
+// Each pair of moves, and each pair of soaks in one tank, rules out a window of lags between two
+// launches. An interval is forbidden if any whole multiple of it falls in a window.
+import ./fraction { Fraction, Rational, exactly, whole }
+import ./line { Line }
+import ./safety { hoist_clashes, is_safe, is_safe_lag, tank_clashes }
+import ./spans { Span, Spans }
+
+// Both ends are included. The last range has no upper end.
+pub data Range { from: Fraction, to: Fraction? }
+
+pub spec fn Range.has(self, time: Rational) -> Bool {
+  not time.is_below(@from.exact()) and if @to is some(to) { not to.exact().is_below(time) }
+}
+
+// The lags strictly between `low` and `high`.
+data Window { low: Int, high: Int } where low < high
+
+spec fn Window.has(self, lag: Rational) -> Bool {
+  exactly(@low).is_below(lag) and lag.is_below(exactly(@high))
+}
+
+// Returns the ranges in rising order, so the first one starts at the shortest cycle.
+pub fn permitted(line: Line) -> List<Range> {
+  claim every interval: Rational {
+    if interval.numerator > 0 {
+      is_safe(line, interval) == any range in result { range.has(interval) }
+    }
+  }
+
+  claim result.size > 0 and result[0].from.numerator > 0 and is_safe(line, result[0].from.exact())
+  claim every interval: Rational {
+    if interval.numerator > 0 and interval.is_below(result[0].from.exact()) {
+      not is_safe(line, interval)
+    }
+  }
+
+  // The first forbidden span covers 0, so what's permitted is the gap after each span.
+  gaps_after(forbidden_intervals(line))
+}
+
+fn gaps_after(forbidden: Spans) -> List<Range> {
+  proved require forbidden.has(exactly(0))
+  claim result.size > 0 and result[0].from == forbidden.items[0].high
+  claim every time: Rational {
+    if time.numerator > 0 {
+      forbidden.has(time) == not any range in result { range.has(time) }
+    }
+  }
+
+  items = forbidden.items
+  var ranges = List<Range>()
+  for at, span in items {
+    invariant ranges.size == at and if at > 0 { ranges[0].from == items[0].high }
+    invariant every range in ranges {
+      every time: Rational { not (range.has(time) and forbidden.has(time)) }
+    }
+
+    invariant every time: Rational {
+      if time.numerator > 0 and not forbidden.has(time) {
+        any range in ranges { range.has(time) }
+          or (at < items.size and not time.is_below(items[at].high.exact()))
+      }
+    }
+
+    ranges.push(Range { from: span.high, to: items.get(at + 1)?.low })
+  }
+
+  ranges
+}
+
+fn forbidden_intervals(line: Line) -> Spans {
+  claim result.has(exactly(0))
+  claim every interval: Rational {
+    if interval.numerator >= 0 { result.has(interval) == not is_safe(line, interval) }
+  }
+
+  lags = forbidden_lags(line)
+  longest = lags.items[lags.items.size - 1].high
+  var forbidden = lags, cycles = 1
+
+  // Once the longest lag divided by the cycles is within the first span, more cycles add nothing.
+  while forbidden.items[0].high.is_below(longest.divided_by(cycles + 1)) {
+    invariant cycles >= 1 and forbidden.has(exactly(0))
+    invariant every interval: Rational {
+      forbidden.has(interval) == has_multiple(lags, interval, cycles)
+    }
+
+    cycles += 1
+    forbidden = forbidden.union(lags.divided_by(cycles))
+  }
+
+  prove every interval: Rational {
+    if interval.numerator >= 0 { forbidden.has(interval) == not is_safe(line, interval) }
+  } by {
+    if interval.is_below(forbidden.items[0].high.exact()) {
+      first_span_has(forbidden, interval)
+    } else {
+      far_multiples_are_free(lags, interval, cycles + 1)
+    }
+  }
+
+  forbidden
+}
+
+spec fn has_multiple(lags: Spans, interval: Rational, most_cycles: Int) -> Bool {
+  claim result == any cycles in 1..=most_cycles { lags.has(interval.times(cycles)) }
+
+  most_cycles >= 1
+    and (lags.has(interval.times(most_cycles)) or has_multiple(lags, interval, most_cycles - 1))
+}
+
+proof fn first_span_has(set: Spans, time: Rational) {
+  require set.has(exactly(0)), time.numerator >= 0, time.is_below(set.items[0].high.exact())
+  claim set.has(time)
+}
+
+proof fn far_multiples_are_free(lags: Spans, interval: Rational, far: Int) {
+  require lags.items.size > 0, far > 0, interval.numerator >= 0
+  require not interval.is_below(lags.items[lags.items.size - 1].high.exact().divided_by(far))
+  claim every cycles: Int {
+    if cycles >= far { not lags.has(interval.times(cycles)) }
+  } by {
+    longest = lags.items[lags.items.size - 1].high.exact()
+    fraction.dividing_undoes_multiplying(longest, interval, far)
+    prove not interval.times(cycles).is_below(interval.times(far))
+    prove not interval.times(cycles).is_below(longest)
+  }
+}
+
+fn forbidden_lags(line: Line) -> Spans {
+  claim result.has(exactly(0))
+  claim every lag: Rational {
+    if lag.numerator >= 0 { result.has(lag) == not is_safe_lag(line, lag) }
+  }
+
+  merged(all_windows(line))
+}
+
+fn merged(take windows: List<Window>) -> Spans {
+  claim every lag: Rational {
+    if lag.numerator >= 0 {
+      result.has(lag) == any window in old windows { window.has(lag) }
+    }
+  }
+
+  windows.retain(window => window.high > 0)
+  windows.sort_by_int(window => window.low)
+  var lags = Spans()
+  for at, window in windows {
+    invariant if at < windows.size { lags.all_start_by(whole(windows[at].low)) }
+    invariant every lag: Rational {
+      lags.has(lag) == any i in 0..at { windows[i].has(lag) }
+    }
+
+    lags.add(Span { low: whole(window.low), high: whole(window.high) })
+  }
+
+  lags
+}
+
+fn all_windows(line: Line) -> List<Window> {
+  claim every lag: Rational {
+    is_safe_lag(line, lag) == not any window in result { window.has(lag) }
+  }
+
+  var windows = List<Window>()
+  for first in 0..line.moves.size {
+    for second in 0..line.moves.size {
+      windows.push(hoist_window(line, first, second))
+      if share_a_tank(line, first, second) { windows.push(tank_window(line, first, second)) }
+    }
+  }
+
+  windows
+}
+
+fn hoist_window(line: Line, first: Size, second: Size) -> Window {
+  require first < line.moves.size, second < line.moves.size
+  claim every lag: Rational { result.has(lag) == hoist_clashes(line, first, second, lag) }
+
+  Window { low: -line.lag_needed(second, first), high: line.lag_needed(first, second) }
+}
+
+fn share_a_tank(line: Line, first: Size, second: Size) -> Bool {
+  first < line.soak_count()
+    and second < line.soak_count()
+    and line.soak(first).tank == line.soak(second).tank
+}
+
+// Two soaks clash even if they only touch, but a window leaves out its ends. So this one is widened
+// to take in the moves into and out of the tank. That forbids nothing new, since at each lag that
+// it adds, the hoist would be carrying one basket in and the other out.
+fn tank_window(line: Line, first: Size, second: Size) -> Window {
+  require share_a_tank(line, first, second)
+  claim every lag: Rational {
+    if tank_clashes(line, first, second, lag) { result.has(lag) }
+  }
+
+  claim every lag: Rational {
+    if result.has(lag) {
+      tank_clashes(line, first, second, lag)
+        or hoist_clashes(line, first + 1, second, lag)
+        or hoist_clashes(line, first, second + 1, lag)
+    }
+  }
+
+  Window {
+    low: line.moves[first].start - line.moves[second + 1].end,
+    high: line.moves[first + 1].end - line.moves[second].start,
+  }
+}
