@@ -1,10 +1,12 @@
-// hoist [FILE] --interval TIME
+// hoist [FILE] [--interval TIME]
 //
 // Exits with 1 if the interval is forbidden, 2 for bad input, and 3 if the output was lost.
 import cli
 import io
 import system
 import ./clash
+import ./fraction { Fraction }
+import ./intervals
 import ./line { Line }
 import ./line_file
 import ./report
@@ -13,7 +15,7 @@ import ./times
 // Finds the intervals at which baskets can enter a line of tanks that has one hoist.
 data Options {
   file: cli.File?,  // the line's route and travel times (standard input if there's none)
-  interval: Text,   // test this interval, such as 42.5 or 100/3
+  interval: Text?,  // test this interval, such as 42.5 or 100/3
 }
 
 Options is cli.Cli { file as "FILE", interval as "-i --interval TIME" }
@@ -30,17 +32,30 @@ fn read_line(file: cli.File?) -> Line {
   }
 }
 
-fn answer(options: Options) -> Answer {
-  interval = times.parse_interval(options.interval) else fail BadInput {
+fn read_interval(text: Str) -> Fraction {
+  times.parse_interval(text) else fail BadInput {
     message: "--interval has to be a time such as 42.5 or 100/3, above 0 and at most {times.max_interval}",
   }
+}
 
-  line = read_line(options.file)
+fn solve(line: Line) -> Answer {
+  permitted = intervals.permitted(line)
+  shortest = permitted[0].from
+  Answer { text: "{report.ranges(permitted)}\nShortest cycle: {times.show(shortest)}\n" }
+}
+
+fn judge(line: Line, interval: Fraction) -> Answer {
   if clash.find(line, interval) is some(found) {
     return Answer { text: report.rejection(line, interval, found), exit_code: 1 }
   }
 
   Answer { text: "An interval of {times.show(interval)} is permitted.\n" }
+}
+
+fn answer(options: Options) -> Answer {
+  text = options.interval else return solve(read_line(options.file))
+  interval = read_interval(text)
+  judge(read_line(options.file), interval)
 }
 
 fn main() -> u8 {

@@ -2,6 +2,7 @@
 import server/scenarios { CommandResult, run_command, start_command }
 
 const rinse: [u8] = embed "../examples/rinse.txt"
+const shared_rinse: [u8] = embed "../examples/shared-rinse.txt"
 
 fn with_tool(scene: fn()) {
   scenarios.run(main, autostart: false, files: [("rinse", rinse.utf8_lossy())], scene)
@@ -11,6 +12,25 @@ fn forbidden(text: Str) -> CommandResult { CommandResult { exit_code: 1, stdout:
 
 fn refused(message: Str) -> CommandResult {
   CommandResult { exit_code: 2, stderr: "hoist: {message}\n" }
+}
+
+test "prints the permitted ranges and the shortest cycle" with scenarios {
+  with_tool(() => {
+    expect run_command("", input: shared_rinse.utf8_lossy()) == CommandResult {
+      stdout: """
+        Permitted intervals:
+          102 2/3 to 103
+          exactly 112
+          197 to 206
+          224 to 237
+          256 to 294
+          308 or more
+
+        Shortest cycle: 102 2/3
+
+        """,
+    }
+  })
 }
 
 test "a clash in a tank names the two soaks" with scenarios {

@@ -1,8 +1,20 @@
 // Words the results. Moves, soaks and baskets are numbered from 1.
 import ./clash { Clash }
 import ./fraction { Fraction, whole }
+import ./intervals { Range }
 import ./line { Line }
 import ./times { show, show_ticks }
+
+pub fn ranges(permitted: [Range]) -> Text {
+  var text = "Permitted intervals:\n"
+  for range in permitted { text.add("  {range_text(range)}\n") }
+  text
+}
+
+fn range_text(range: Range) -> Text {
+  to = range.to else return "{show(range.from)} or more"
+  if range.from.is_below(to) { "{show(range.from)} to {show(to)}" } else { "exactly {show(to)}" }
+}
 
 pub fn rejection(line: Line, interval: Fraction, clash: Clash) -> Text {
   lag = interval.times(clash.cycles)
