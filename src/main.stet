@@ -11,6 +11,7 @@ import ./line { Line }
 import ./line_file
 import ./report
 import ./times
+import ./timetable
 
 // Finds the intervals at which baskets can enter a line of tanks that has one hoist.
 data Options {
@@ -41,7 +42,8 @@ fn read_interval(text: Str) -> Fraction {
 fn solve(line: Line) -> Answer {
   permitted = intervals.permitted(line)
   shortest = permitted[0].from
-  Answer { text: "{report.ranges(permitted)}\nShortest cycle: {times.show(shortest)}\n" }
+  cycle = report.hoist_cycle(line, shortest, timetable.jobs(line, shortest))
+  Answer { text: "{report.ranges(permitted)}\nShortest cycle: {times.show(shortest)}\n\n{cycle}" }
 }
 
 fn judge(line: Line, interval: Fraction) -> Answer {
@@ -49,7 +51,8 @@ fn judge(line: Line, interval: Fraction) -> Answer {
     return Answer { text: report.rejection(line, interval, found), exit_code: 1 }
   }
 
-  Answer { text: "An interval of {times.show(interval)} is permitted.\n" }
+  cycle = report.hoist_cycle(line, interval, timetable.jobs(line, interval))
+  Answer { text: "An interval of {times.show(interval)} is permitted.\n\n{cycle}" }
 }
 
 fn answer(options: Options) -> Answer {

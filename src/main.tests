@@ -14,7 +14,7 @@ fn refused(message: Str) -> CommandResult {
   CommandResult { exit_code: 2, stderr: "hoist: {message}\n" }
 }
 
-test "prints the permitted ranges and the shortest cycle" with scenarios {
+test "prints the permitted ranges, the shortest cycle and the hoist's moves" with scenarios {
   with_tool(() => {
     expect run_command("", input: shared_rinse.utf8_lossy()) == CommandResult {
       stdout: """
@@ -27,6 +27,27 @@ test "prints the permitted ranges and the shortest cycle" with scenarios {
           308 or more
 
         Shortest cycle: 102 2/3
+
+        The hoist repeats this every 102 2/3. Basket n enters at 0, and n-1 a cycle before.
+          Start   End      Basket  Hoist
+          0       3        n       move 1 (Dock to Clean)
+          3       6                empty (Clean to Neutral)
+          6       6 2/3            wait at Neutral
+          6 2/3   10 2/3   n-2     move 5 (Neutral to Rinse)
+          10 2/3  35 2/3           wait at Rinse
+          35 2/3  40 2/3   n-2     move 6 (Rinse to Seal)
+          40 2/3  44 2/3           empty (Seal to Clean)
+          44 2/3  53               wait at Clean
+          53      56       n       move 2 (Clean to Rinse)
+          56      57               empty (Rinse to Etch)
+          57      66 1/3           wait at Etch
+          66 1/3  69 1/3   n-1     move 4 (Etch to Neutral)
+          69 1/3  71 1/3           empty (Neutral to Rinse)
+          71 1/3  86               wait at Rinse
+          86      89       n       move 3 (Rinse to Etch)
+          89      91               empty (Etch to Seal)
+          91      95 2/3           wait at Seal
+          95 2/3  102 2/3  n-2     move 7 (Seal to Dock)
 
         """,
     }
@@ -84,10 +105,55 @@ test "a clash may be several cycles apart" with scenarios {
   })
 }
 
-test "a permitted interval is accepted" with scenarios {
+test "a permitted interval gets its own timetable" with scenarios {
   with_tool(() => {
-    expect run_command("rinse -i 127")
-      == CommandResult { stdout: "An interval of 127 is permitted.\n" }
+    expect run_command("rinse -i 103") == CommandResult {
+      stdout: """
+        An interval of 103 is permitted.
+
+        The hoist repeats this every 103. Basket n enters at 0, and n-1 a cycle before.
+          Start  End  Basket  Hoist
+          0      6    n       move 1 (In to Degrease)
+          6      10           empty (Degrease to Rinse)
+          10     16   n-1     move 4 (Rinse to Out)
+          16     22           empty (Out to Degrease)
+          22     36           wait at Degrease
+          36     42   n       move 2 (Degrease to Etch)
+          42     62           wait at Etch
+          62     68   n       move 3 (Etch to Rinse)
+          68     74           empty (Rinse to In)
+          74     103          wait at In
+
+        """,
+    }
+  })
+}
+
+test "a route with no tanks only needs the hoist to get back" with scenarios {
+  input = "load A\nmove 2.5\nunload B\nempty A B\nA 0 1\nB 0.25 0\n"
+  with_tool(() => {
+    expect run_command("", input: input).stdout
+      .starts_with("Permitted intervals:\n  2.75 or more\n")
+  })
+}
+
+test "the longest times and the finest fraction don't overflow" with scenarios {
+  input = """
+    load A
+    move 0.000001
+    soak T 999999999.999998
+    move 0.000001
+    unload B
+    empty A T B
+    A 0 0 0
+    T 1000000000 0 0
+    B 1000000000 1000000000 0
+    """
+  with_tool(() => {
+    expect run_command("", input: input).stdout.contains("Shortest cycle: 2000000000\n")
+    finest = "'1999999999 9223372036854775806/9223372036854775807'"
+    expect run_command("-i {finest}", input: input).exit_code == 1
+    expect run_command("-i {finest.replace("1999", "9999")}", input: input).exit_code == 0
   })
 }
 

@@ -1,9 +1,11 @@
 // Words the results. Moves, soaks and baskets are numbered from 1.
+import unicode
 import ./clash { Clash }
 import ./fraction { Fraction, whole }
 import ./intervals { Range }
 import ./line { Line }
 import ./times { show, show_ticks }
+import ./timetable { Job }
 
 pub fn ranges(permitted: [Range]) -> Text {
   var text = "Permitted intervals:\n"
@@ -14,6 +16,37 @@ pub fn ranges(permitted: [Range]) -> Text {
 fn range_text(range: Range) -> Text {
   to = range.to else return "{show(range.from)} or more"
   if range.from.is_below(to) { "{show(range.from)} to {show(to)}" } else { "exactly {show(to)}" }
+}
+
+// Accounts for every moment of one cycle. The hoist travels as soon as it's free, and then waits.
+pub fn hoist_cycle(line: Line, interval: Fraction, jobs: [Job]) -> Text {
+  var rows: List<List<Text>> = [["Start", "End", "Basket", "Hoist"]]
+  for at, job in jobs {
+    move = line.moves[job.move]
+    (next, next_start) = if jobs.get(at + 1) is some(following) {
+      (line.moves[following.move], following.start)
+    } else {
+      (line.moves[0], interval)  // The next cycle begins with a launch.
+    }
+
+    set_down = job.start.plus(move.end - move.start)
+    arrival = set_down.plus(line.empty_times[move.to][next.from])
+    basket = if job.age == 0 { "n" } else { "n-{job.age}" }
+    rows.push([show(job.start), show(set_down), basket, move_name(line, job.move)])
+    if move.to != next.from {
+      rows.push([show(set_down), show(arrival), "", "empty ({trip(line, move.to, next.from)})"])
+    }
+
+    // These share a denominator, which may be too large to multiply by.
+    if arrival.numerator < next_start.numerator {
+      rows.push([show(arrival), show(next_start), "", "wait at {line.stations[next.from]}"])
+    }
+  }
+
+  var text =
+    "The hoist repeats this every {show(interval)}. Basket n enters at 0, and n-1 a cycle before.\n"
+  for row in unicode.format_table(rows, []).lines() { text.add("  {row}\n") }
+  text
 }
 
 pub fn rejection(line: Line, interval: Fraction, clash: Clash) -> Text {
@@ -43,7 +76,11 @@ pub fn rejection(line: Line, interval: Fraction, clash: Clash) -> Text {
 
 fn move_text(line: Line, index: Size, launch: Fraction) -> Text {
   move = line.moves[index]
-  "move {index + 1} ({trip(line, move.from, move.to)}) {during(launch, move.start, move.end)}"
+  "{move_name(line, index)} {during(launch, move.start, move.end)}"
+}
+
+fn move_name(line: Line, index: Size) -> Text {
+  "move {index + 1} ({trip(line, line.moves[index].from, line.moves[index].to)})"
 }
 
 fn soak_text(line: Line, index: Size, launch: Fraction) -> Text {
