@@ -1,5 +1,7 @@
-// What it means for an interval to be safe. The claims are stated in these terms, and no code uses
-// them. Each rule compares two baskets, of which the second is launched `lag` after the first.
+// What it means for an interval to be safe. The claims are stated in these terms. They read only
+// the line's data, so that a slip in one of its helpers can't change both the code and the claim.
+//
+// Each rule compares two baskets, of which the second is launched `lag` after the first.
 import ./fraction { Rational, exactly }
 import ./line { Line }
 
@@ -8,19 +10,19 @@ pub spec fn hoist_clashes(line: Line, first: Int, second: Int, lag: Rational) ->
   if not (0 <= first < line.moves.size and 0 <= second < line.moves.size) { return false }
   a = line.moves[first]
   b = line.moves[second]
-  first_can_lead = not lag.is_below(exactly(a.end + line.travel(first, second) - b.start))
-  second_can_lead = not exactly(a.start - b.end - line.travel(second, first)).is_below(lag)
+  first_can_lead = not lag.is_below(exactly(a.end + line.empty_times[a.to][b.from] - b.start))
+  second_can_lead = not exactly(a.start - b.end - line.empty_times[b.to][a.from]).is_below(lag)
   not first_can_lead and not second_can_lead
 }
 
-// The two soaks are in one tank, and share at least an instant.
+// The soaks that follow these two moves are in one tank, and neither basket leaves it before the
+// other arrives.
 pub spec fn tank_clashes(line: Line, first: Int, second: Int, lag: Rational) -> Bool {
-  if not (0 <= first < line.soak_count() and 0 <= second < line.soak_count()) { return false }
-  a = line.soak(first)
-  b = line.soak(second)
-  first_is_out_before = exactly(a.end - b.start).is_below(lag)
-  second_is_out_before = lag.is_below(exactly(a.start - b.end))
-  a.tank == b.tank and not first_is_out_before and not second_is_out_before
+  moves = line.moves
+  if not (0 <= first < moves.size - 1 and 0 <= second < moves.size - 1) { return false }
+  first_leaves_sooner = exactly(moves[first + 1].start - moves[second].end).is_below(lag)
+  second_leaves_sooner = lag.is_below(exactly(moves[first].end - moves[second + 1].start))
+  moves[first].to == moves[second].to and not first_leaves_sooner and not second_leaves_sooner
 }
 
 pub spec fn is_safe_lag(line: Line, lag: Rational) -> Bool {
