@@ -52,7 +52,6 @@ fn gaps_after(forbidden: Spans) -> List<Range> {
   items = forbidden.items
   var ranges = List<Range>()
   for at, span in items {
-    invariant ranges.size == at and if at > 0 { ranges[0].from == items[0].high }
     invariant every range in ranges {
       every time: Rational { not (range.has(time) and forbidden.has(time)) }
     }
@@ -124,8 +123,6 @@ proof fn far_multiples_are_free(lags: Spans, interval: Rational, far: Int) {
   } by {
     longest = lags.items[lags.items.size - 1].high.exact()
     fraction.dividing_undoes_multiplying(longest, interval, far)
-    prove not interval.times(cycles).is_below(interval.times(far))
-    prove not interval.times(cycles).is_below(longest)
   }
 }
 

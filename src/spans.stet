@@ -88,11 +88,6 @@ pub fn Spans.divided_by(self, divisor: Positive) -> Spans {
   claim every time: Rational { result.has(time) == @has(time.times(divisor)) }
 
   items = @items.map(span => span.divided_by(divisor))
-  prove every i in 0..items.size {
-    items[i].is_proper()
-      and items[i].low.exact() == @items[i].low.exact().divided_by(divisor)
-      and items[i].high.exact() == @items[i].high.exact().divided_by(divisor)
-  }
 
   prove every later in 0..items.size {
     every earlier in 0..later {

@@ -52,11 +52,11 @@ pub fn jobs(line: Line, interval: Fraction) -> List<Job> {
   claim every job in result {
     every next in result { job.leaves_time_for(next, 1, line, interval) }
   } by {
+    // Every job of the next cycle starts after this one.
     in_order_leaves_time(job, next, 1, line, interval)
   }
 
   var all = List.filled_by(line.moves.size, move => job_for(line, move, interval))
-  prove every i in 0..all.size { all[i].move == i and all[i].is_on_time(line, interval) }
   all.sort_by(job => job.start.numerator)
   all
 }
@@ -83,8 +83,9 @@ proof fn in_order_leaves_time(job: Job, next: Job, cycles: Int, line: Line, inte
   apart = job.age - next.age + cycles
   lag = interval.exact().times(apart)
   no_two_moves_clash(line, interval.exact(), job.move, next.move, apart)
+
+  // `next` starts no sooner, so it can't lead. As the two don't clash, `job` has time to.
   prove exactly(-line.lag_needed(next.move, job.move)).is_below(lag)
-  prove not lag.is_below(exactly(line.lag_needed(job.move, next.move)))
 }
 
 // Safety speaks of a later basket. This extends it to an earlier one, and to the same one.
@@ -94,7 +95,7 @@ proof fn no_two_moves_clash(line: Line, interval: Rational, a: Size, b: Size, ap
   claim not hoist_clashes(line, a, b, interval.times(apart))
 
   if apart > 0 {
-    safe_at(line, interval, apart)
+    safe_at(line, interval, apart)  // This case is the definition of safety.
   } else if apart < 0 {
     safe_at(line, interval, -apart)
     prove not hoist_clashes(line, b, a, interval.times(-apart))
@@ -108,6 +109,7 @@ proof fn safe_at(line: Line, interval: Rational, cycles: Int) {
   claim is_safe_lag(line, interval.times(cycles))
 }
 
+// A basket's own moves never clash, since the line has no shortcut by way of a move.
 proof fn one_basket_has_time(line: Line, earlier: Size, later: Size) {
   require earlier < later < line.moves.size
   decreases later
