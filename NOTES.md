@@ -20,3 +20,16 @@ SPEC.md is silent on these. Each has the answer that the program gives today.
 4. Any rejected interval is explained by two specific moves or soaks and the number of cycles between them.
 5. The hoist's timetable has each move once, and gives every basket exactly its soak times.
 6. No time is ever rounded, on the way in or on the way out.
+
+## Other rules
+- A move has to take some time. A soak may be 0, and the basket still occupies the tank for that instant.
+- The hoist may arrive at the very moment that its next move starts. No margin is added.
+- Empty travel from a station to itself is 0. The table may have stations that the route doesn't use.
+- Names are case-sensitive, and can't have control characters.
+- A time prints as a decimal if 6 places hold it exactly, and otherwise as a mixed number such as `33 1/3`.
+- `--interval` is above 0 and at most 10,000,000,000, with up to 18 decimal places. Each part of a
+  fraction is a whole number below 2^63.
+- Of an interval's clashes, the one shown has the fewest cycles between its baskets, and a tank's
+  comes before the hoist's.
+- In the timetable, the hoist travels empty as soon as it's free, and waits where its next move starts.
+- Moves and soaks are numbered from 1 along the route, and soak 1 follows move 1.
