@@ -84,9 +84,9 @@ couldn't be written.
 
 ## What's proved
 
-An interval is *safe* if, for any two baskets, the hoist has time to get from each move of one to
-each move of the other, and they're never in a tank together (src/safety.stet). For every line that's
-accepted, whenever the program reaches an answer:
+An interval is *safe* if no two baskets are ever in a tank together, and for any two of their moves,
+the hoist can finish the earlier one and travel empty to the later one in time (src/safety.stet). For
+every line that's accepted, whenever the program reaches an answer:
 
 - The permitted ranges hold every safe interval, and no other.
 - The shortest cycle is safe, and no shorter interval is.
