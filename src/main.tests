@@ -4,8 +4,31 @@ import server/scenarios { CommandResult, run_command, start_command }
 const rinse: [u8] = embed "../examples/rinse.txt"
 const shared_rinse: [u8] = embed "../examples/shared-rinse.txt"
 
+// No empty trip takes as long as the trip back, and the route returns to Rinse.
+const uphill = """
+  load In
+  move 5
+  soak Rinse 10
+  move 6
+  soak Etch 30
+  move 7
+  soak Rinse 12
+  move 8
+  unload Out
+  empty In Rinse Etch Out
+  In    0  1     2    3
+  Rinse 4  0     1    2
+  Etch  5  3     0    1
+  Out   7  5     2.5  0
+  """
+
 fn with_tool(scene: fn()) {
-  scenarios.run(main, autostart: false, files: [("rinse", rinse.utf8_lossy())], scene)
+  scenarios.run(
+    main,
+    autostart: false,
+    files: [("rinse", rinse.utf8_lossy()), ("uphill", uphill)],
+    scene,
+  )
 }
 
 fn forbidden(text: Str) -> CommandResult { CommandResult { exit_code: 1, stdout: "{text}\n" } }
@@ -89,6 +112,50 @@ test "a clash over the hoist names the two moves, whichever comes first" with sc
         Basket 2: move 1 (In to Degrease) from 106 to 112
       Between them, the hoist needs 4 to travel empty from Degrease to Rinse, and has 1.
       """)
+  })
+}
+
+test "on a route that returns to a tank, each basket's own soak is named" with scenarios {
+  with_tool(() => {
+    expect run_command("uphill -i 55") == forbidden("""
+      An interval of 55 is forbidden.
+      Baskets 1 and 2 enter 1 cycle apart, at 0 and 55.
+        Basket 1: soak 3 (Rinse) from 58 to 70
+        Basket 2: soak 1 (Rinse) from 60 to 70
+      Rinse would hold both baskets at once.
+      """)
+  })
+}
+
+test "two moves that only touch lack time to travel, and aren't carried at once" with scenarios {
+  with_tool(() => {
+    expect run_command("uphill -i 78") == forbidden("""
+      An interval of 78 is forbidden.
+      Baskets 1 and 2 enter 1 cycle apart, at 0 and 78.
+        Basket 1: move 4 (Rinse to Out) from 70 to 78
+        Basket 2: move 1 (In to Rinse) from 78 to 83
+      Between them, the hoist needs 7 to travel empty from Out to In, and has 0.
+      """)
+    expect run_command("rinse -i 107") == forbidden("""
+      An interval of 107 is forbidden.
+      Baskets 1 and 2 enter 1 cycle apart, at 0 and 107.
+        Basket 1: move 4 (Rinse to Out) from 113 to 119
+        Basket 2: move 1 (In to Degrease) from 107 to 113
+      Between them, the hoist needs 4 to travel empty from Degrease to Rinse, and has 0.
+      """)
+  })
+}
+
+test "an empty trip takes the time of its own direction" with scenarios {
+  with_tool(() => {
+    expect run_command("uphill -i 90").stdout.ends_with("""
+        70     78   n       move 4 (Rinse to Out)
+        78     85           empty (Out to In)
+        85     90           wait at In
+
+      """)
+    expect run_command("uphill -i 84.5").stdout
+      .ends_with("the hoist needs 7 to travel empty from Out to In, and has 6.5.\n")
   })
 }
 
