@@ -23,6 +23,17 @@ pub fn find(line: Line, interval: Fraction) -> Clash? {
 
   claim (result is none) == is_safe(line, interval.exact())
   claim if result is some(clash) { clash.happens(line, interval) }
+  claim if result is some(clash) {
+    every fewer in 1..clash.cycles { is_safe_lag(line, interval.exact().times(fewer)) }
+  }
+
+  claim if result is some(clash) and clash.over is :hoist {
+    every first in 0..line.moves.size {
+      every second in 0..line.moves.size {
+        not tank_clashes(line, first, second, interval.exact().times(clash.cycles))
+      }
+    }
+  }
 
   // After this, the first basket has left and the hoist can be anywhere.
   horizon = whole(line.route_time() + line.longest_travel())
