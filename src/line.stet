@@ -19,12 +19,30 @@ pub type Line {
   // between them, no third move can help, and it's enough to look at moves in pairs.
   claim every before in @moves {
     every after in @moves {
-      every via in @moves { not is_shortcut(@empty_times, before, via, after) }
+      every via in @moves {
+        not is_quicker_loaded(@empty_times, before.to, after.from, via)
+      }
     }
   }
 
 // Going from one station to another is quicker by way of a loaded move than it is empty.
 pub data Shortcut { from: Size, to: Size, via: Size }
+
+// It's a trip that the hoist could need, from where one move ends to where another starts, and the
+// move that it names does make it quicker.
+pub spec fn Shortcut.is_real(self, moves: [Move], empty_times: [List<Ticks>]) -> Bool {
+  @via < moves.size
+    and any move in moves { move.to == @from }
+    and any move in moves { move.from == @to }
+    and is_quicker_loaded(empty_times, @from, @to, moves[@via])
+}
+
+// The claims use this and not `is_shortcut`, so that one slip can't change both them and the code.
+spec fn is_quicker_loaded(empty_times: [List<Ticks>], from: Size, to: Size, via: Move) -> Bool {
+  picks_up_at = empty_times[from][via.from]
+  sets_down_at = picks_up_at + via.end - via.start
+  sets_down_at + empty_times[via.to][to] < empty_times[from][to]
+}
 
 fn is_well_formed(station_count: Int, moves: [Move], empty_times: [List<Ticks>]) -> Bool {
   moves.size > 0
@@ -48,6 +66,13 @@ pub fn Line.new(
   take empty_times: List<List<Ticks>>,
 ) -> Line {
   require is_well_formed(stations.size, moves, empty_times)
+
+  claim if fails shortcut { shortcut.is_real(old moves, old empty_times) }
+  claim if succeeds {
+    result.stations == old stations
+      and result.moves == old moves
+      and result.empty_times == old empty_times
+  }
 
   for before in moves {
     for index, via in moves {
