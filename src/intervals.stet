@@ -14,6 +14,19 @@ pub spec fn Range.has(self, time: Rational) -> Bool {
   not time.is_below(@from.exact()) and if @to is some(to) { not to.exact().is_below(time) }
 }
 
+// No range is backwards, each ends before the next begins, and only the last has no end.
+pub spec fn are_rising(ranges: [Range]) -> Bool {
+  every at, range in ranges {
+    if range.to is some(to) {
+      not to.exact().is_below(range.from.exact())
+        and at + 1 < ranges.size
+        and to.exact().is_below(ranges[at + 1].from.exact())
+    } else {
+      at + 1 == ranges.size
+    }
+  }
+}
+
 // The lags strictly between `low` and `high`.
 data Window { low: Int, high: Int } where low < high
 
@@ -29,6 +42,7 @@ pub fn permitted(line: Line) -> List<Range> {
     }
   }
 
+  claim are_rising(result)
   claim result.size > 0 and result[0].from.numerator > 0 and is_safe(line, result[0].from.exact())
   claim every interval: Rational {
     if interval.numerator > 0 and interval.is_below(result[0].from.exact()) {
@@ -42,6 +56,7 @@ pub fn permitted(line: Line) -> List<Range> {
 
 fn gaps_after(forbidden: Spans) -> List<Range> {
   proved require forbidden.has(exactly(0))
+  claim are_rising(result)
   claim result.size > 0 and result[0].from == forbidden.items[0].high
   claim every time: Rational {
     if time.numerator > 0 {
