@@ -47,6 +47,10 @@ pub spec fn Rational.times(self, factor: Int) -> Rational {
   Rational { numerator: @numerator * factor, denominator: @denominator }
 }
 
+pub spec fn Rational.plus(self, number: Int) -> Rational {
+  Rational { numerator: @numerator + number * @denominator, denominator: @denominator }
+}
+
 pub spec fn Rational.divided_by(self, divisor: Int) -> Rational {
   require divisor > 0
 

@@ -39,3 +39,52 @@ pub spec fn is_safe(line: Line, interval: Rational) -> Bool {
     if cycles >= 1 { is_safe_lag(line, interval.times(cycles)) }
   }
 }
+
+pub proof fn safe_at(line: Line, interval: Rational, cycles: Int) {
+  require is_safe(line, interval), 1 <= cycles <= Int.max_value()
+  claim is_safe_lag(line, interval.times(cycles))
+}
+
+// The rule for tanks again, with instants in place of lags, as a check on the definitions above.
+pub proof fn no_tank_holds_two(line: Line, interval: Rational, a: Visit, b: Visit, now: Rational) {
+  require is_safe(line, interval)
+  require a.is_under_way(line, interval, now), b.is_under_way(line, interval, now)
+  claim if line.moves[a.soak].to == line.moves[b.soak].to { a.basket == b.basket }
+
+  if line.moves[a.soak].to == line.moves[b.soak].to and a.basket != b.basket {
+    (earlier, later) = if a.basket < b.basket { (a, b) } else { (b, a) }
+    sharing_is_a_clash(line, interval, earlier, later, now)
+    safe_at(line, interval, later.basket - earlier.basket)
+  }
+}
+
+proof fn sharing_is_a_clash(line: Line, interval: Rational, a: Visit, b: Visit, now: Rational) {
+  require a.is_under_way(line, interval, now), b.is_under_way(line, interval, now)
+  require line.moves[a.soak].to == line.moves[b.soak].to, a.basket < b.basket
+  claim tank_clashes(line, a.soak, b.soak, interval.times(b.basket - a.basket))
+
+  moves = line.moves
+  a_launch = interval.times(a.basket)
+  b_launch = interval.times(b.basket)
+  fraction.below_chains(
+    b_launch.plus(moves[b.soak].end),
+    now,
+    a_launch.plus(moves[a.soak + 1].start),
+  )
+  fraction.below_chains(
+    a_launch.plus(moves[a.soak].end),
+    now,
+    b_launch.plus(moves[b.soak + 1].start),
+  )
+}
+
+// One soak of the basket that's launched `basket` cycles after the first.
+pub data Visit { basket: Size, soak: Size }
+
+// The basket has been set down by `now`, and wasn't lifted out before it.
+pub spec fn Visit.is_under_way(self, line: Line, interval: Rational, now: Rational) -> Bool {
+  launch = interval.times(@basket)
+  @soak + 1 < line.moves.size
+    and not now.is_below(launch.plus(line.moves[@soak].end))
+    and not launch.plus(line.moves[@soak + 1].start).is_below(now)
+}

@@ -1,7 +1,7 @@
 // Folds the moves of all the baskets on the line into one cycle of the hoist.
 import ./fraction { Fraction, Rational, exactly }
 import ./line { Line }
-import ./safety { hoist_clashes, is_safe, is_safe_lag }
+import ./safety { hoist_clashes, is_safe, safe_at }
 
 // At `start` in each cycle, the hoist begins a move with the basket that entered `age` cycles ago.
 pub data Job { move: Size, age: Size, start: Fraction }
@@ -102,11 +102,6 @@ proof fn no_two_moves_clash(line: Line, interval: Rational, a: Size, b: Size, ap
   } else {
     one_basket_has_time(line, min(a, b), max(a, b))
   }
-}
-
-proof fn safe_at(line: Line, interval: Rational, cycles: Int) {
-  require is_safe(line, interval), 1 <= cycles <= Int.max_value()
-  claim is_safe_lag(line, interval.times(cycles))
 }
 
 // A basket's own moves never clash, since the line has no shortcut by way of a move.
