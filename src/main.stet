@@ -42,7 +42,7 @@ fn read_interval(text: Str) -> Fraction {
 fn solve(line: Line) -> Answer {
   permitted = intervals.permitted(line)
   shortest = permitted[0].from
-  cycle = report.hoist_cycle(line, shortest, timetable.jobs(line, shortest))
+  cycle = report.hoist_cycle(line, shortest, timetable.steps(line, shortest))
   Answer { text: "{report.ranges(permitted)}\nShortest cycle: {times.show(shortest)}\n\n{cycle}" }
 }
 
@@ -51,7 +51,7 @@ fn judge(line: Line, interval: Fraction) -> Answer {
     return Answer { text: report.rejection(line, interval, found), exit_code: 1 }
   }
 
-  cycle = report.hoist_cycle(line, interval, timetable.jobs(line, interval))
+  cycle = report.hoist_cycle(line, interval, timetable.steps(line, interval))
   Answer { text: "An interval of {times.show(interval)} is permitted.\n\n{cycle}" }
 }
 

@@ -5,7 +5,7 @@ import ./fraction { Fraction, whole }
 import ./intervals { Range }
 import ./line { Line }
 import ./times { show, show_ticks }
-import ./timetable { Job }
+import ./timetable { Step }
 
 pub fn ranges(permitted: [Range]) -> Text {
   var text = "Permitted intervals:\n"
@@ -18,35 +18,26 @@ fn range_text(range: Range) -> Text {
   if range.from.is_below(to) { "{show(range.from)} to {show(to)}" } else { "exactly {show(to)}" }
 }
 
-// Accounts for every moment of one cycle. The hoist travels as soon as it's free, and then waits.
-pub fn hoist_cycle(line: Line, interval: Fraction, jobs: [Job]) -> Text {
+pub fn hoist_cycle(line: Line, interval: Fraction, steps: [Step]) -> Text {
   var rows: List<List<Text>> = [["Start", "End", "Basket", "Hoist"]]
-  for at, job in jobs {
-    move = line.moves[job.move]
-    (next, next_start) = if jobs.get(at + 1) is some(following) {
-      (line.moves[following.move], following.start)
-    } else {
-      (line.moves[0], interval)  // The next cycle begins with a launch.
+  for step in steps {
+    (basket, action) = match step.action {
+      :carry(job) => (basket_name(job.age), move_name(line, job.move))
+      :travel => ("", "empty ({trip(line, step.from, step.to)})")
+      :wait => ("", "wait at {line.stations[step.to]}")
     }
 
-    set_down = job.start.plus(move.end - move.start)
-    arrival = set_down.plus(line.empty_times[move.to][next.from])
-    basket = if job.age == 0 { "n" } else { "n-{job.age}" }
-    rows.push([show(job.start), show(set_down), basket, move_name(line, job.move)])
-    if move.to != next.from {
-      rows.push([show(set_down), show(arrival), "", "empty ({trip(line, move.to, next.from)})"])
-    }
-
-    // These share a denominator, which may be too large to multiply by.
-    if arrival.numerator < next_start.numerator {
-      rows.push([show(arrival), show(next_start), "", "wait at {line.stations[next.from]}"])
-    }
+    rows.push([show(step.start), show(step.end), basket, action])
   }
 
   var text =
     "The hoist repeats this every {show(interval)}. Basket n enters at 0, and n-1 a cycle before.\n"
   for row in unicode.format_table(rows, []).lines() { text.add("  {row}\n") }
   text
+}
+
+fn basket_name(age: Size) -> Text {
+  if age == 0 { "n" } else { "n-{age}" }
 }
 
 pub fn rejection(line: Line, interval: Fraction, clash: Clash) -> Text {

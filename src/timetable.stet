@@ -30,8 +30,105 @@ pub spec fn Job.leaves_time_for(
     <= next.start.numerator + cycles * interval.numerator
 }
 
+pub type Action = carry(Job) | travel | wait
+
+// A row of the timetable. From `start` to `end`, the hoist goes between these two stations.
+pub data Step { action: Action, from: Size, to: Size, start: Fraction, end: Fraction }
+
+// The step takes just as long as the line's data says, in the direction that it goes.
+pub spec fn Step.is_true_to(self, line: Line, interval: Fraction) -> Bool {
+  parts = interval.denominator
+  length = @end.numerator - @start.numerator
+  if @start.denominator != parts or @end.denominator != parts { return false }
+  if @from >= line.stations.size or @to >= line.stations.size { return false }
+  match @action {
+    :carry(job) => job.is_on_time(line, interval)
+      and @start == job.start
+      and @from == line.moves[job.move].from
+      and @to == line.moves[job.move].to
+      and length == (line.moves[job.move].end - line.moves[job.move].start) * parts
+    :travel => @from != @to and length == line.empty_times[@from][@to] * parts
+    :wait => @from == @to and length > 0
+  }
+}
+
+// Each step starts when and where the one before it ends, so the hoist is always in one place.
+pub spec fn is_unbroken(steps: [Step]) -> Bool {
+  every i in 1..steps.size {
+    steps[i].start == steps[i - 1].end and steps[i].from == steps[i - 1].to
+  }
+}
+
+// Accounts for every moment of one cycle. The hoist travels as soon as it's free, and then waits.
+pub fn steps(line: Line, interval: Fraction) -> List<Step> {
+  require interval.numerator > 0
+  proved require is_safe(line, interval.exact())
+
+  claim every step in result { step.is_true_to(line, interval) }
+  claim is_unbroken(result)
+
+  // It takes exactly one interval, and leaves the hoist where it began.
+  claim result.size > 0 and result[0].start.numerator == 0
+  claim result[result.size - 1].end == interval and result[result.size - 1].to == result[0].from
+
+  // It has each move once.
+  claim result.count(step => step.action is :carry(_)) == line.moves.size
+  claim every move in 0..line.moves.size {
+    any step in result { step.action is :carry(job) and job.move == move }
+  }
+
+  cycle = jobs(line, interval)
+  var all = List<Step>()
+  for at, job in cycle {
+    invariant every step in all { step.is_true_to(line, interval) }
+    invariant is_unbroken(all) and (all.size == 0) == (at == 0)
+    invariant all.count(step => step.action is :carry(_)) == at
+    invariant every done in 0..at {
+      any step in all { step.action == :carry(cycle[done]) }
+    }
+
+    invariant if all.last() is some(last) {
+      all[0].start.numerator == 0
+        and all[0].from == line.moves[0].from
+        and (last.to, last.end) == pickup(line, interval, cycle, at)
+    }
+
+    (station, until) = pickup(line, interval, cycle, at + 1)
+    all.append(steps_for(line, job, station, until))
+  }
+
+  all
+}
+
+// Where and when a job starts. After the last one, the next cycle begins with a launch.
+fn pickup(line: Line, interval: Fraction, cycle: [Job], at: Size) -> (Size, Fraction) {
+  job = cycle.get(at) else return (line.moves[0].from, interval)
+  (line.moves[job.move].from, job.start)
+}
+
+// Does the job, and then has the hoist at `station` by `until`.
+fn steps_for(line: Line, job: Job, station: Size, until: Fraction) -> List<Step> {
+  move = line.moves[job.move]
+  set_down = job.start.plus(move.end - move.start)
+  arrival = set_down.plus(line.empty_times[move.to][station])
+  var all: List<Step> = [
+    Step { action: :carry(job), from: move.from, to: move.to, start: job.start, end: set_down },
+  ]
+
+  if move.to != station {
+    all.push(Step { action: :travel, from: move.to, to: station, start: set_down, end: arrival })
+  }
+
+  // These share a denominator, which may be too large to multiply by.
+  if arrival.numerator < until.numerator {
+    all.push(Step { action: :wait, from: station, to: station, start: arrival, end: until })
+  }
+
+  all
+}
+
 // Returns the jobs in the order that the hoist does them.
-pub fn jobs(line: Line, interval: Fraction) -> List<Job> {
+fn jobs(line: Line, interval: Fraction) -> List<Job> {
   require interval.numerator > 0
   proved require is_safe(line, interval.exact())
 
@@ -55,6 +152,8 @@ pub fn jobs(line: Line, interval: Fraction) -> List<Job> {
     // Every job of the next cycle starts after this one.
     in_order_leaves_time(job, next, 1, line, interval)
   }
+
+  claim result[0].move == 0 and result[0].start.numerator == 0
 
   var all = List.filled_by(line.moves.size, move => job_for(line, move, interval))
   all.sort_by(job => job.start.numerator)
