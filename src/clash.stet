@@ -1,7 +1,8 @@
 // Tests one interval, and finds the two moves or soaks that rule it out.
-import ./fraction { Fraction, exactly, whole }
-import ./line { Line }
+import ./fraction { Fraction, Rational, exactly, whole }
+import ./line { Line, Move }
 import ./safety { hoist_clashes, is_safe, is_safe_lag, tank_clashes }
+import ./times { Ticks }
 
 pub type Resource = hoist | tank
 
@@ -97,4 +98,50 @@ fn moves_that_clash(line: Line, lag: Fraction) -> (Size, Size)? {
   }
 
   none
+}
+
+// An empty trip that the hoist would have to make between two moves, in less time than it takes.
+pub data Shortfall { from: Size, to: Size, needs: Ticks, has: Fraction }
+
+// It's the trip and the time from `earlier` to `later`, whose basket is launched `lag` afterward.
+pub spec fn Shortfall.is_between(self, earlier: Move, later: Move, lag: Rational) -> Bool {
+  @from == earlier.to and @to == later.from and @has.exact() == lag.plus(later.start - earlier.end)
+}
+
+// Says why two moves clash. Returns none if they overlap, so that no trip comes between them.
+pub fn Clash.shortfall(self, line: Line, interval: Fraction) -> Shortfall? {
+  proved require @over is :hoist and @happens(line, interval)
+
+  spec a = line.moves[@first]
+  spec b = line.moves[@second]
+  spec launch = interval.exact().times(@cycles)
+
+  // Each starts before the other ends.
+  claim (result is none)
+    == (exactly(a.start).is_below(launch.plus(b.end))
+      and launch.plus(b.start).is_below(exactly(a.end)))
+
+  claim if result is some(trip) {
+    (trip.is_between(a, b, launch) or trip.is_between(b, a, launch.times(-1)))
+      and trip.needs == line.empty_times[trip.from][trip.to]
+      and trip.has.numerator >= 0
+      and trip.has.exact().is_below(exactly(trip.needs))
+  }
+
+  first = line.moves[@first]
+  second = line.moves[@second]
+  lag = interval.times(@cycles)
+  trip_between(line, first, second, lag) else trip_between(line, second, first, lag.times(-1))
+}
+
+// Returns none if `later` starts before `earlier` has ended.
+fn trip_between(line: Line, earlier: Move, later: Move, lag: Fraction) -> Shortfall? {
+  gap = lag.plus(later.start - earlier.end)
+  if gap.numerator < 0 { return none }
+  Shortfall {
+    from: earlier.to,
+    to: later.from,
+    needs: line.empty_times[earlier.to][later.from],
+    has: gap,
+  }
 }

@@ -1,6 +1,6 @@
 // Words the results. Moves, soaks and baskets are numbered from 1.
 import unicode
-import ./clash { Clash }
+import ./clash { Clash, Shortfall }
 import ./fraction { Fraction, whole }
 import ./intervals { Range }
 import ./line { Line }
@@ -41,12 +41,14 @@ fn basket_name(age: Size) -> Text {
 }
 
 pub fn rejection(line: Line, interval: Fraction, clash: Clash) -> Text {
+  proved require clash.happens(line, interval)
+
   lag = interval.times(clash.cycles)
   (first, second, problem) = match clash.over {
     :hoist => (
       move_text(line, clash.first, whole(0)),
       move_text(line, clash.second, lag),
-      hoist_problem(line, clash, lag),
+      hoist_problem(line, clash.shortfall(line, interval)),
     )
     :tank => (
       soak_text(line, clash.first, whole(0)),
@@ -85,20 +87,8 @@ fn during(launch: Fraction, start: Int, end: Int) -> Text {
   "from {show(launch.plus(start))} to {show(launch.plus(end))}"
 }
 
-fn hoist_problem(line: Line, clash: Clash, lag: Fraction) -> Text {
-  first = line.moves[clash.first]
-  second = line.moves[clash.second]
-  gap_after_first = lag.plus(second.start - first.end)
-  gap_after_second = lag.times(-1).plus(first.start - second.end)
-  if gap_after_first.numerator >= 0 { return too_far(line, first.to, second.from, gap_after_first) }
-  if gap_after_second.numerator >= 0 {
-    return too_far(line, second.to, first.from, gap_after_second)
-  }
-
-  "The hoist would have to carry both at once."
-}
-
-fn too_far(line: Line, from: Size, to: Size, gap: Fraction) -> Text {
-  "Between them, the hoist needs {show_ticks(line.empty_times[from][to])} to travel empty from "
-    + "{trip(line, from, to)}, and has {show(gap)}."
+fn hoist_problem(line: Line, shortfall: Shortfall?) -> Text {
+  short = shortfall else return "The hoist would have to carry both at once."
+  "Between them, the hoist needs {show_ticks(short.needs)} to travel empty from "
+    + "{trip(line, short.from, short.to)}, and has {show(short.has)}."
 }
