@@ -5,11 +5,12 @@ import cli
 import io
 import system
 import ./clash
-import ./fraction { Fraction }
+import ./fraction { Fraction, Rational }
 import ./intervals
 import ./line { Line }
 import ./line_file
 import ./report
+import ./safety { is_safe }
 import ./times
 import ./timetable
 
@@ -40,6 +41,15 @@ fn read_interval(text: Str) -> Fraction {
 }
 
 fn solve(line: Line) -> Answer {
+  // The timetable is for the shortest cycle. `timetable.steps` itself requires that it's safe.
+  claim before timetable.steps(_, chosen) {
+    every interval: Rational {
+      if interval.numerator > 0 and interval.is_below(chosen.exact()) {
+        not is_safe(line, interval)
+      }
+    }
+  }
+
   permitted = intervals.permitted(line)
   shortest = permitted[0].from
   cycle = report.hoist_cycle(line, shortest, timetable.steps(line, shortest))
@@ -47,6 +57,8 @@ fn solve(line: Line) -> Answer {
 }
 
 fn judge(line: Line, interval: Fraction) -> Answer {
+  claim result.exit_code == if is_safe(line, interval.exact()) { 0 } else { 1 }
+
   if clash.find(line, interval) is some(found) {
     return Answer { text: report.rejection(line, interval, found), exit_code: 1 }
   }
