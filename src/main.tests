@@ -1,5 +1,7 @@
 // These tests run the real main on a simulated machine.
 import server/scenarios { CommandResult, run_command, start_command }
+import ./model
+import ./sample_files { SampleFile }
 
 const rinse: [u8] = embed "../examples/rinse.txt"
 const shared_rinse: [u8] = embed "../examples/shared-rinse.txt"
@@ -240,5 +242,15 @@ test "a reader that goes away ends the tool with 141" with scenarios {
     process = start_command("rinse -i 1")
     process.close_output()
     expect process.wait_for_exit(1m) == 141
+  })
+}
+
+// The ranges come from the proved function, but on a line that never went through the reader.
+test "a generated file gets its ranges and timetable, to the last digit" (file: SampleFile)
+    with scenarios {
+  meant = file.line()
+  with_tool(() => {
+    expect run_command("", input: file.text())
+      == CommandResult { stdout: model.solution(meant, intervals.permitted(meant)) }
   })
 }
