@@ -254,3 +254,47 @@ test "a generated file gets its ranges and timetable, to the last digit" (file: 
       == CommandResult { stdout: model.solution(meant, intervals.permitted(meant)) }
   })
 }
+
+// Asks about the interval as the program would print it, and then as a ratio in no lowest terms.
+fn expect_verdict(file: SampleFile, interval: Fraction) {
+  verdicts = model.verdicts(file.line(), interval)
+  exit_code: u8 = if verdicts[0].contains("is permitted") { 0 } else { 1 }
+  ratio = "{interval.numerator}/{interval.denominator * 1_000_000}"
+  for spelling in [model.written_fraction(interval), ratio] {
+    result = run_command("-i '{spelling}'", input: file.text())
+    expect verdicts.has(result.stdout)
+    expect result == CommandResult { exit_code, stdout: result.stdout }
+  }
+}
+
+test "an end of a range gets its timetable, and a hair beyond it gets a true clash" (
+  file: SampleFile,
+  pick: u8,
+  is_upper_end: Bool,
+) with scenarios {
+  ranges = intervals.permitted(file.line())
+  range = ranges[pick % ranges.size]
+  (end, outward) = if is_upper_end and range.to is some(to) { (to, 1) } else { (range.from, -1) }
+  with_tool(() => {
+    expect_verdict(file, end)
+    expect_verdict(file, Fraction {
+      numerator: end.numerator * 101 + outward,
+      denominator: end.denominator * 101,
+    })
+  })
+}
+
+type Cycles = Int where 1 <= it <= 4
+type Nudge = Int where -1 <= it <= 1
+
+test "an interval at which two moves touch, or nearly do, gets a true verdict" (
+  file: SampleFile,
+  picks: (u8, u8),
+  cycles: Cycles,
+  nudge: Nudge,
+) with scenarios {
+  moves = file.line().moves
+  lag = (moves[picks.0 % moves.size].end - moves[picks.1 % moves.size].start).abs()
+  interval = Fraction { numerator: max(7 * lag + nudge, 1), denominator: 7 * cycles }
+  with_tool(() => expect_verdict(file, interval))
+}

@@ -96,3 +96,92 @@ fn in_columns(rows: [List<Text>]) -> Text {
 
   text
 }
+
+// Everything that `--interval` may print. Two baskets may have several clashes, and any will do.
+pub fn verdicts(line: Line, interval: Fraction) -> List<Text> {
+  shown = written_fraction(interval)
+  parts = interval.denominator
+  slowest_trip = line.empty_times.flat_map(row => copy row).max() else panic("there's no station")
+  all_clear = i128(line.moves[line.moves.size - 1].end + slowest_trip) * parts
+  var cycles = 1
+  while cycles * interval.numerator <= all_clear {
+    lag = cycles * interval.numerator
+    in_tanks = tank_clashes(line, lag, parts)
+    clashes = if in_tanks.is_empty() { hoist_clashes(line, lag, parts) } else { in_tanks }
+    apart = if cycles == 1 { "1 cycle" } else { "{cycles} cycles" }
+    if not clashes.is_empty() {
+      return clashes.map(((first, second, problem)) => """
+        An interval of {shown} is forbidden.
+        Baskets 1 and {cycles + 1} enter {apart} apart, at 0 and {written(lag, parts)}.
+          Basket 1: {first}
+          Basket {cycles + 1}: {second}
+        {problem}
+
+        """)
+    }
+
+    cycles += 1
+  }
+
+  ["An interval of {shown} is permitted.\n\n{timetable(line, interval)}"]
+}
+
+// A move or a soak of one basket, with its times in parts of a tick.
+data Booking { from: Size, to: Size, start: i128, end: i128, text: Text }
+
+fn moves_of(line: Line, launch: i128, parts: Int) -> List<Booking> {
+  List.filled_by(line.moves.size, index => {
+    move = line.moves[index]
+    start = launch + i128(move.start) * parts
+    end = launch + i128(move.end) * parts
+    text = "{move_name(line, index)} from {written(start, parts)} to {written(end, parts)}"
+    Booking { from: move.from, to: move.to, start, end, text }
+  })
+}
+
+fn soaks_of(line: Line, launch: i128, parts: Int) -> List<Booking> {
+  moves = moves_of(line, launch, parts)
+  List.filled_by(moves.size - 1, index => {
+    (tank, start, end) = (moves[index].to, moves[index].end, moves[index + 1].start)
+    name = "soak {index + 1} ({line.stations[tank]})"
+    text = "{name} from {written(start, parts)} to {written(end, parts)}"
+    Booking { from: tank, to: tank, start, end, text }
+  })
+}
+
+// Each clash is what the first basket is doing, what the second is, and why they can't both.
+fn tank_clashes(line: Line, lag: i128, parts: Int) -> List<(Text, Text, Text)> {
+  var clashes = List<(Text, Text, Text)>()
+  seconds = soaks_of(line, lag, parts)
+  for a in soaks_of(line, 0, parts) {
+    for b in seconds {
+      if a.to == b.to and max(a.start, b.start) <= min(a.end, b.end) {
+        clashes.push((a.text, b.text, "{line.stations[a.to]} would hold both baskets at once."))
+      }
+    }
+  }
+
+  clashes
+}
+
+fn hoist_clashes(line: Line, lag: i128, parts: Int) -> List<(Text, Text, Text)> {
+  var clashes = List<(Text, Text, Text)>()
+  seconds = moves_of(line, lag, parts)
+  for a in moves_of(line, 0, parts) {
+    for b in seconds {
+      (earlier, later) = if a.start < b.start { (a, b) } else { (b, a) }
+      needs = line.empty_times[earlier.to][later.from]
+      has = later.start - earlier.end
+      if has < 0 {
+        clashes.push((a.text, b.text, "The hoist would have to carry both at once."))
+      } else if has < i128(needs) * parts {
+        trip = "from {line.stations[earlier.to]} to {line.stations[later.from]}"
+        problem = "Between them, the hoist needs {written(needs)} to travel empty {trip}, "
+          + "and has {written(has, parts)}."
+        clashes.push((a.text, b.text, problem))
+      }
+    }
+  }
+
+  clashes
+}
