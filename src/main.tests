@@ -298,3 +298,31 @@ test "an interval at which two moves touch, or nearly do, gets a true verdict" (
   interval = Fraction { numerator: max(7 * lag + nudge, 1), denominator: 7 * cycles }
   with_tool(() => expect_verdict(file, interval))
 }
+
+type Station = Int where 0 <= it <= 5
+type Travel = Int where 0 <= it <= 12
+
+test "a file is refused just when its table has a shortcut, and the message is true" (
+  file: SampleFile,
+  changes: List<(Station, Station, Travel)>,
+  nudge: Nudge,
+) with scenarios {
+  meant = file.line()
+  var empty_times = copy meant.empty_times
+  for (from, to, time) in changes {
+    if from != to {
+      empty_times[from][to] = max(time * file.scale.ticks + nudge, 0)
+    }
+  }
+
+  input = file.text_with(empty_times)
+  refusals = model.shortcuts(meant, empty_times).map(((station, message)) => {
+    row = input.lines().find_where(row => row.starts_with("{station} ")) else panic("it has no row")
+    refused("line {row + 1}: {message}")
+  })
+
+  with_tool(() => {
+    result = run_command("", input: input)
+    if refusals.is_empty() { expect result.exit_code == 0 } else { expect refusals.has(result) }
+  })
+}

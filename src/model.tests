@@ -3,6 +3,7 @@
 import ./fraction { Fraction }
 import ./intervals { Range }
 import ./line { Line }
+import ./times { Ticks }
 
 // Writes `count / parts` ticks in units.
 pub fn written(count: i128, parts: Int = 1) -> Text {
@@ -184,4 +185,25 @@ fn hoist_clashes(line: Line, lag: i128, parts: Int) -> List<(Text, Text, Text)> 
   }
 
   clashes
+}
+
+// Each shortcut that the line would have with this table: the station that it starts at, and what's
+// wrong with that station's row.
+pub fn shortcuts(line: Line, empty_times: [List<Ticks>]) -> List<(Text, Text)> {
+  var found = List<(Text, Text)>()
+  for from in Set.of(line.moves.map(move => move.to)) {
+    for to in Set.of(line.moves.map(move => move.from)) {
+      for index, via in line.moves {
+        direct = empty_times[from][to]
+        loaded = empty_times[from][via.from] + via.end - via.start + empty_times[via.to][to]
+        if loaded >= direct { continue }
+        message = "empty travel from {line.stations[from]} to {line.stations[to]} takes "
+          + "{written(direct)}, but the hoist could get there in {written(loaded)} "
+          + "by way of move {index + 1}"
+        found.push((line.stations[from], message))
+      }
+    }
+  }
+
+  found
 }

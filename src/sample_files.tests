@@ -40,7 +40,10 @@ pub fn SampleFile.line(self) -> Line {
   Line(small.stations, moves, small.empty_times.map(row => row.map(time => Ticks(time * unit))))
 }
 
-pub fn SampleFile.text(self) -> Text {
+pub fn SampleFile.text(self) -> Text { @text_with(@line().empty_times) }
+
+// The same route, with another table of empty travel times.
+pub fn SampleFile.text_with(self, empty_times: [List<Ticks>]) -> Text {
   meant = @line()
   names = meant.stations
   var text = "load {names[meant.moves[0].from]}\n"
@@ -55,7 +58,7 @@ pub fn SampleFile.text(self) -> Text {
   order = List.filled_by(names.size, at => (at + @turn) % names.size)
   text.add("empty {order.map(station => names[station]).join(" ")}\n")
   for from in order {
-    text.add("{names[from]} {order.map(to => @time(meant.empty_times[from][to])).join(" ")}\n")
+    text.add("{names[from]} {order.map(to => @time(empty_times[from][to])).join(" ")}\n")
   }
 
   text
