@@ -1,6 +1,7 @@
 // Reads and writes times, without rounding. The engineer picks the unit, and the program counts in
 // ticks, which are millionths of it.
-import ./fraction { Fraction, Positive }
+import ./fraction { Fraction, Positive, exactly }
+import ./notation { decimal_value, is_worth }
 
 const places = 6
 const ticks_per_unit = 1_000_000
@@ -14,6 +15,15 @@ pub type Ticks = Int where 0 <= it <= max_time * ticks_per_unit
 
 // Reads a time of the line, such as "40" or "2.5".
 pub fn parse_time(text: Str) -> Ticks? {
+  claim if result is some(ticks) { is_worth(decimal_value(text), exactly(ticks)) }
+
+  // Every time that the README allows is accepted.
+  claim if decimal_value(text) is some(units)
+      and units.denominator <= 1_000_000
+      and units.numerator <= 1_000_000_000 * units.denominator {
+    result is not none
+  }
+
   units = try parse_decimal(text)
   ticks = units.numerator * ticks_per_unit
   if ticks % units.denominator != 0 { return none }
@@ -22,6 +32,10 @@ pub fn parse_time(text: Str) -> Ticks? {
 
 // Reads a positive number of units, such as "33.5", "100/3" or "33 1/3", and returns it in ticks.
 pub fn parse_interval(text: Str) -> Fraction? {
+  claim if result is some(ticks) {
+    ticks.numerator > 0 and is_worth(notation.value(text), ticks.exact())
+  }
+
   units = try match text.words().list() {
     [word] => if word.has('/') { parse_ratio(word) } else { parse_decimal(word) }
     [whole, ratio] => parse_mixed(whole, ratio)
