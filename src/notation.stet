@@ -1,6 +1,6 @@
 // What a written time means. The claims about reading and writing are stated in these terms, which
 // share nothing with the code that they judge.
-import ./fraction { Rational }
+import ./fraction { Rational, exactly }
 
 pub spec fn is_digits(text: [u8]) -> Bool {
   text.size > 0 and every byte in text { '0' <= byte <= '9' }
@@ -43,4 +43,87 @@ pub spec fn value(text: [u8]) -> Rational? {
 pub spec fn is_worth(units: Rational?, ticks: Rational) -> Bool {
   units is some(number)
     and number.numerator * 1_000_000 * ticks.denominator == ticks.numerator * number.denominator
+}
+
+// These give the value of each form that the program writes.
+pub proof fn value_of_whole(whole: Int) {
+  require whole >= 0
+  claim value(decimal(whole)) == exactly(whole)
+
+  digits_of(whole)
+  one_word(decimal(whole))
+}
+
+pub proof fn value_of_decimal(whole: Int, decimals: [u8]) {
+  require whole >= 0, is_digits(decimals)
+  claim value(decimal(whole) + "." + decimals)
+    == Rational {
+      numerator: value_of_digits(decimals, 10),
+      denominator: 10.power(decimals.size),
+    }.plus(whole)
+
+  digits_of(whole)
+  one_word(decimal(whole) + "." + decimals)
+  cuts_after(decimal(whole), '.', decimals)
+  prove not (decimal(whole) + "." + decimals).has('/')
+}
+
+pub proof fn value_of_ratio(whole: Int, above: Int, below: Int) {
+  require whole >= 0, above >= 0, below > 0
+
+  spec ratio = decimal(above) + "/" + decimal(below)
+  spec part = Rational { numerator: above, denominator: below }
+  claim value(ratio) == part
+  claim value(decimal(whole) + " " + ratio) == part.plus(whole)
+
+  digits_of(whole)
+  digits_of(above)
+  digits_of(below)
+  cuts_after(decimal(above), '/', decimal(below))
+  prove ratio_value(ratio) == part
+  prove is_word(ratio) and ratio.has('/')
+  one_word(ratio)
+  two_words(decimal(whole), ratio)
+}
+
+proof fn digits_of(number: Int) {
+  require number >= 0
+  claim is_digits(decimal(number)) and value_of_digits(decimal(number), 10) == number
+
+  decimal_back(number)
+}
+
+proof fn cuts_after(digits: [u8], mark: u8, rest: [u8]) {
+  require is_digits(digits), mark < '0'
+  claim (digits + [mark] + rest).cut(mark) == (digits, some(rest))
+
+  prove (digits + [mark] + rest)[digits.size] == mark
+  prove (digits + [mark] + rest).find(mark) == some(digits.size)
+}
+
+spec fn is_word(text: [u8]) -> Bool {
+  text.size > 0 and every byte in text { byte > ' ' }
+}
+
+proof fn one_word(word: [u8]) {
+  require is_word(word)
+  claim word.word_list() == [word]
+
+  prove word.word_start(0) == 0
+  prove word.word_end(1) == word.size
+}
+
+proof fn two_words(first: [u8], second: [u8]) {
+  require is_word(first), is_word(second)
+  claim (first + " " + second).word_list() == [first, second]
+
+  text = first + " " + second
+  rest = " " + second
+  prove text.word_start(0) == 0
+  prove text[first.size] == ' '
+  prove text.word_end(1) == first.size
+  prove text[first.size..] == rest and text[..first.size] == first
+  prove rest.word_start(0) == 1
+  prove rest.word_end(2) == rest.size
+  prove rest.word_list() == [second]
 }

@@ -1,7 +1,7 @@
 // Reads and writes times, without rounding. The engineer picks the unit, and the program counts in
 // ticks, which are millionths of it.
 import ./fraction { Fraction, Positive, exactly }
-import ./notation { decimal_value, is_worth }
+import ./notation { decimal_value, is_digits, is_worth }
 
 const places = 6
 const ticks_per_unit = 1_000_000
@@ -80,24 +80,54 @@ fn add_whole(whole: Int, part: Fraction) -> Fraction? {
 // a mixed number such as "33 1/3".
 pub fn show(ticks: Fraction) -> Text {
   require ticks.numerator >= 0
+  claim is_worth(notation.value(result), ticks.exact())
 
   per_unit = i128(ticks.denominator) * ticks_per_unit
   whole = ticks.numerator / per_unit
   rest = ticks.numerator % per_unit
-  if rest == 0 { return "{whole}" }
+  prove ticks.numerator == whole * per_unit + rest
+  if rest == 0 {
+    proof notation.value_of_whole(whole)
+    return "{whole}"
+  }
+
   if rest % ticks.denominator == 0 {
-    var decimals = Int(rest / ticks.denominator).zero_pad(places)
-    while decimals.ends_with("0") { _ = decimals.pop() }
+    decimals = decimal_places(Int(rest / ticks.denominator))
+    proof notation.value_of_decimal(whole, decimals)
     return "{whole}.{decimals}"
   }
 
   divisor = gcd(rest, per_unit)
   ratio = "{rest / divisor}/{per_unit / divisor}"
+  prove rest == rest / divisor * divisor and per_unit == per_unit / divisor * divisor
+  prove rest / divisor * per_unit == rest * (per_unit / divisor)
+  proof notation.value_of_ratio(whole, rest / divisor, per_unit / divisor)
   if whole == 0 { ratio } else { "{whole} {ratio}" }
+}
+
+// Writes what comes after the point, with no zeros at the end.
+fn decimal_places(ticks: Int) -> Text {
+  require 0 < ticks < ticks_per_unit
+  claim is_digits(result)
+  claim value_of_digits(result, 10) * ticks_per_unit == ticks * 10.power(result.size)
+
+  var decimals = ticks.zero_pad(places)
+  proof number_reads_back(ticks, places)
+  while decimals.ends_with("0") {
+    invariant decimals.size <= places and is_digits(decimals)
+    invariant value_of_digits(decimals, 10) * ticks_per_unit == ticks * 10.power(decimals.size)
+
+    _ = decimals.pop()
+  }
+
+  decimals
 }
 
 pub fn show_ticks(ticks: Int) -> Text { show(fraction.whole(ticks)) }
 
 fn gcd(a: i128, b: i128) -> i128 {
+  require a >= 0, b >= 0, a > 0 or b > 0
+  claim result > 0 and a % result == 0 and b % result == 0
+
   if b == 0 { a } else { gcd(b, a % b) }
 }
