@@ -1,5 +1,7 @@
 // Reads the file that describes a line: first the route, and then the table of empty travel times.
+import ./fraction { exactly }
 import ./line { Line, Move, Shortcut }
+import ./notation { decimal_value, is_worth }
 import ./times { Ticks, max_time, parse_time, show_ticks }
 
 pub data Mistake { line_number: Int, message: Text }
@@ -14,16 +16,60 @@ data Leg { from: Row, to: Row, start: Ticks, end: Ticks }
 
 data Table { stations: List<Text>, times: List<List<Ticks>>, row_numbers: List<Int> }
 
+spec fn Row.has_name(self, at: Int, name: Text) -> Bool {
+  0 <= at < @words.size and @words[at] == name
+}
+
+spec fn Row.has_time(self, at: Int, ticks: Int) -> Bool {
+  0 <= at < @words.size and is_worth(decimal_value(@words[at]), exactly(ticks))
+}
+
+// Each move's row comes between the rows of its two stations, and a tank's row has its soak.
+spec fn gives_route(rows: [Row], line: Line) -> Bool {
+  rows.size > 2 * line.moves.size and every i, move in line.moves {
+    rows[2 * i].has_name(1, line.stations[move.from])
+      and (i == 0 or rows[2 * i].has_time(2, move.start - line.moves[i - 1].end))
+      and rows[2 * i + 1].has_time(1, move.end - move.start)
+      and rows[2 * i + 2].has_name(1, line.stations[move.to])
+  }
+}
+
+// The rows from `header` on are the table, whose row is where a trip starts.
+spec fn gives_table(rows: [Row], header: Int, stations: [Text], times: [List<Ticks>]) -> Bool {
+  header >= 0
+    and rows.size == header + 1 + stations.size
+    and times.size == stations.size
+    and rows[header].words[1..] == stations
+    and every from, row_times in times {
+      rows[header + 1 + from].has_name(0, stations[from])
+        and every to, time in row_times { rows[header + 1 + from].has_time(1 + to, time) }
+    }
+}
+
 pub fn parse(text: Str) -> Line {
   var rows = split_rows(text.trim_prefix("\u{feff}"))
+  read_line(edit rows)
+}
+
+// The line has just the stations and the times that the rows give, and no row is left out.
+fn read_line(edit rows: Rows) -> Line {
+  proved require rows.taken == 0
+  claim if succeeds {
+    gives_route(old rows.all, result)
+      and gives_table(old rows.all, 2 * result.moves.size + 1, result.stations, result.empty_times)
+  }
+
   legs = read_route(edit rows)
   empty = read_table(edit rows)
-  moves = legs.map(leg => Move {
-    from: empty.station_of(leg.from),
-    to: empty.station_of(leg.to),
-    start: leg.start,
-    end: leg.end,
-  })
+  var moves = List<Move>()
+  for leg in legs {
+    moves.push(Move {
+      from: empty.station_of(leg.from),
+      to: empty.station_of(leg.to),
+      start: leg.start,
+      end: leg.end,
+    })
+  }
 
   Line(empty.stations, moves, empty.times) catch shortcut {
     fail empty.explain(shortcut, moves[shortcut.via])
@@ -74,12 +120,32 @@ fn Row.end_after(self, start: Ticks) -> Ticks {
     else fail @mistake("the route takes longer than {max_time}")
 }
 
+// The same as `gives_route`, before the stations have been looked up.
+spec fn gives_legs(rows: [Row], legs: [Leg]) -> Bool {
+  rows.size > 2 * legs.size and every i, leg in legs {
+    leg.from == rows[2 * i]
+      and (i == 0 or rows[2 * i].has_time(2, leg.start - legs[i - 1].end))
+      and rows[2 * i + 1].has_time(1, leg.end - leg.start)
+      and leg.to == rows[2 * i + 2]
+  }
+}
+
 fn read_route(edit rows: Rows) -> List<Leg> {
+  proved require rows.taken == 0
+  claim rows.all == old rows.all
+  claim if succeeds {
+    rows.taken == 2 * result.size + 1 and gives_legs(rows.all, result)
+  }
+
   load = rows.next("`load STATION`")
   if not load.is_step("load", 1) { fail load.mistake("expected `load STATION`") }
 
   var legs = List<Leg>(), from = load, start: Ticks = 0
   loop {
+    invariant rows.all == old rows.all and rows.taken == 2 * legs.size + 1
+    invariant gives_legs(rows.all, legs) and from == rows.all[2 * legs.size]
+    invariant if legs.last() is some(last) { from.has_time(2, start - last.end) }
+
     move = rows.next("`move TIME`")
     if not move.is_step("move", 1) { fail move.mistake("expected `move TIME`") }
     end = move.end_after(start)
@@ -106,6 +172,10 @@ fn read_route(edit rows: Rows) -> List<Leg> {
 }
 
 fn read_table(edit rows: Rows) -> Table {
+  claim if succeeds {
+    gives_table(old rows.all, old rows.taken, result.stations, result.times)
+  }
+
   expected = "`empty` and the names of the stations"
   header = rows.next(expected)
   if header.words[0] != "empty" { fail header.mistake("expected {expected}") }
@@ -118,6 +188,15 @@ fn read_table(edit rows: Rows) -> Table {
 
   var times = List<List<Ticks>>(), row_numbers = List<Int>()
   for index, name in stations {
+    invariant rows.all == old rows.all and rows.taken == old rows.taken + 1 + index
+    invariant times.size == index and rows.taken <= rows.all.size
+    invariant every from, row_times in times {
+      rows.all[old rows.taken + 1 + from].has_name(0, stations[from])
+        and every to, time in row_times {
+          rows.all[old rows.taken + 1 + from].has_time(1 + to, time)
+        }
+    }
+
     row = rows.next("the row for {name}")
     if not row.is_step(name, stations.size) {
       fail row.mistake("expected `{name}` and {stations.size.with_noun("time", "times")}")
