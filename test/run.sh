@@ -42,3 +42,9 @@ expect_text err "isn't UTF-8"
 
 expect_exit 0 "$PROGRAM" --help
 expect_text out usage
+
+# A timetable that was cut short mustn't look like an answer.
+if [ -w /dev/full ]; then
+  expect_exit 3 sh -c '"$PROGRAM" line > /dev/full'
+  expect_text err 'the output is incomplete'
+fi
