@@ -45,15 +45,7 @@ pub spec fn is_worth(units: Rational?, ticks: Rational) -> Bool {
     and number.numerator * 1_000_000 * ticks.denominator == ticks.numerator * number.denominator
 }
 
-// These give the value of each form that the program writes.
-pub proof fn value_of_whole(whole: Int) {
-  require whole >= 0
-  claim value(decimal(whole)) == exactly(whole)
-
-  digits_of(whole)
-  one_word(decimal(whole))
-}
-
+// These give the values of the decimals and fractions that the program writes.
 pub proof fn value_of_decimal(whole: Int, decimals: [u8]) {
   require whole >= 0, is_digits(decimals)
   claim value(decimal(whole) + "." + decimals)
@@ -62,10 +54,8 @@ pub proof fn value_of_decimal(whole: Int, decimals: [u8]) {
       denominator: 10.power(decimals.size),
     }.plus(whole)
 
-  digits_of(whole)
   one_word(decimal(whole) + "." + decimals)
   cuts_after(decimal(whole), '.', decimals)
-  prove not (decimal(whole) + "." + decimals).has('/')
 }
 
 pub proof fn value_of_ratio(whole: Int, above: Int, below: Int) {
@@ -76,29 +66,13 @@ pub proof fn value_of_ratio(whole: Int, above: Int, below: Int) {
   claim value(ratio) == part
   claim value(decimal(whole) + " " + ratio) == part.plus(whole)
 
-  digits_of(whole)
-  digits_of(above)
-  digits_of(below)
   cuts_after(decimal(above), '/', decimal(below))
-  prove ratio_value(ratio) == part
-  prove is_word(ratio) and ratio.has('/')
   one_word(ratio)
-  two_words(decimal(whole), ratio)
-}
-
-proof fn digits_of(number: Int) {
-  require number >= 0
-  claim is_digits(decimal(number)) and value_of_digits(decimal(number), 10) == number
-
-  decimal_back(number)
 }
 
 proof fn cuts_after(digits: [u8], mark: u8, rest: [u8]) {
   require is_digits(digits), mark < '0'
   claim (digits + [mark] + rest).cut(mark) == (digits, some(rest))
-
-  prove (digits + [mark] + rest)[digits.size] == mark
-  prove (digits + [mark] + rest).find(mark) == some(digits.size)
 }
 
 spec fn is_word(text: [u8]) -> Bool {
@@ -108,22 +82,4 @@ spec fn is_word(text: [u8]) -> Bool {
 proof fn one_word(word: [u8]) {
   require is_word(word)
   claim word.word_list() == [word]
-
-  prove word.word_start(0) == 0
-  prove word.word_end(1) == word.size
-}
-
-proof fn two_words(first: [u8], second: [u8]) {
-  require is_word(first), is_word(second)
-  claim (first + " " + second).word_list() == [first, second]
-
-  text = first + " " + second
-  rest = " " + second
-  prove text.word_start(0) == 0
-  prove text[first.size] == ' '
-  prove text.word_end(1) == first.size
-  prove text[first.size..] == rest and text[..first.size] == first
-  prove rest.word_start(0) == 1
-  prove rest.word_end(2) == rest.size
-  prove rest.word_list() == [second]
 }

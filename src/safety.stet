@@ -66,15 +66,12 @@ proof fn sharing_is_a_clash(line: Line, interval: Rational, a: Visit, b: Visit, 
   moves = line.moves
   a_launch = interval.times(a.basket)
   b_launch = interval.times(b.basket)
+
+  // The later basket arrives by `now`, and so by the time that the earlier one leaves.
   fraction.below_chains(
     b_launch.plus(moves[b.soak].end),
     now,
     a_launch.plus(moves[a.soak + 1].start),
-  )
-  fraction.below_chains(
-    a_launch.plus(moves[a.soak].end),
-    now,
-    b_launch.plus(moves[b.soak + 1].start),
   )
 }
 

@@ -86,10 +86,7 @@ pub fn show(ticks: Fraction) -> Text {
   whole = ticks.numerator / per_unit
   rest = ticks.numerator % per_unit
   prove ticks.numerator == whole * per_unit + rest
-  if rest == 0 {
-    proof notation.value_of_whole(whole)
-    return "{whole}"
-  }
+  if rest == 0 { return "{whole}" }
 
   if rest % ticks.denominator == 0 {
     decimals = decimal_places(Int(rest / ticks.denominator))
@@ -100,7 +97,6 @@ pub fn show(ticks: Fraction) -> Text {
   divisor = gcd(rest, per_unit)
   ratio = "{rest / divisor}/{per_unit / divisor}"
   prove rest == rest / divisor * divisor and per_unit == per_unit / divisor * divisor
-  prove rest / divisor * per_unit == rest * (per_unit / divisor)
   proof notation.value_of_ratio(whole, rest / divisor, per_unit / divisor)
   if whole == 0 { ratio } else { "{whole} {ratio}" }
 }
