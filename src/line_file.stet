@@ -46,19 +46,17 @@ spec fn gives_table(rows: [Row], header: Int, stations: [Text], times: [List<Tic
     }
 }
 
-pub fn parse(text: Str) -> Line {
-  var rows = split_rows(text.trim_prefix("\u{feff}"))
-  read_line(edit rows)
-}
+pub fn parse(text: Str) -> Line { read_line(split_rows(text.trim_prefix("\u{feff}"))) }
 
 // The line has just the stations and the times that the rows give, and no row is left out.
-fn read_line(edit rows: Rows) -> Line {
-  proved require rows.taken == 0
+fn read_line(take file: Rows) -> Line {
+  proved require file.taken == 0
   claim if succeeds {
-    gives_route(old rows.all, result)
-      and gives_table(old rows.all, 2 * result.moves.size + 1, result.stations, result.empty_times)
+    gives_route(old file.all, result)
+      and gives_table(old file.all, 2 * result.moves.size + 1, result.stations, result.empty_times)
   }
 
+  var rows = file  // A local is freed after its last use, which is before the table is copied.
   legs = read_route(edit rows)
   empty = read_table(edit rows)
   var moves = List<Move>()
