@@ -299,6 +299,31 @@ test "an interval at which two moves touch, or nearly do, gets a true verdict" (
   with_tool(() => expect_verdict(file, interval))
 }
 
+// Generated lines are too short to clash more than two cycles apart, except by luck.
+test "a long line gets true verdicts, with clashes up to eight cycles apart" with scenarios {
+  var input = "load S0\n"
+  for tank in 1..=12 { input.add("move 1\nsoak S{tank} {40 + tank * tank % 13}\n") }
+  input.add("move 1\nunload S0\nempty {List.filled_by(13, station => "S{station}").join(" ")}\n")
+  for from in 0..13 {
+    times =
+      List.filled_by(13, to => if to < from { "0.5" } else if to > from { "0.25" } else { "0" })
+    input.add("S{from} {times.join(" ")}\n")
+  }
+
+  long = line_file.parse(input)
+  with_tool(() => {
+    var printed = ""
+    for thirds in 150..300 {
+      interval = Fraction { numerator: thirds * 1_000_000, denominator: 3 }
+      result = run_command("-i {thirds}/3", input: input)
+      expect model.verdicts(long, interval).has(result.stdout)
+      printed.add(result.stdout)
+    }
+
+    for cycles in 2..=8 { expect printed.contains("enter {cycles} cycles apart") }
+  })
+}
+
 type Station = Int where 0 <= it <= 5
 type Travel = Int where 0 <= it <= 12
 
