@@ -3,6 +3,8 @@ import ./fraction { whole }
 type Small = Int where 1 <= it <= 12
 
 fn spans_of(ends: [(Int, Int)]) -> Spans {
+  require ends.all(((low, high)) => low < high and high > 0)
+
   var set = Spans()
   for (low, high) in ends.sorted() { set.add(Span { low: whole(low), high: whole(high) }) }
   set
