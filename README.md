@@ -85,25 +85,44 @@ couldn't be written.
 ## What's proved
 
 An interval is *safe* if no two baskets are ever in a tank together, and for any two of their moves,
-the hoist can finish the earlier one and travel empty to the later one in time (src/safety.stet). For
-every line that's accepted, whenever the program reaches an answer:
+the hoist can finish the earlier one and travel empty to the later one in time (src/safety.stet).
+These hold whenever the program reaches an answer. The proofs begin once the file has been split
+into words, and end with the values that are put into the printed sentences and rows.
 
-- The permitted ranges hold every safe interval, and no other.
-- The shortest cycle is safe, and no shorter interval is.
-- `--interval` rejects just the unsafe intervals. The two moves or soaks that it finds really clash,
-  at the number of cycles that it gives.
-- A timetable is only made for a safe interval. It has each move once, at exactly the time that its
-  basket's soaks require. After each move, the hoist has time to travel empty to the next one,
-  including the first of the next cycle.
+- **Reading.** An accepted line has exactly the stations, moves, soaks and empty travel times that its
+  file gives, with each trip in the direction that the table says. An accepted `--interval` has
+  exactly its written value.
+- **Shortcuts.** A line is refused if an empty trip between two moves is slower than going by way of
+  a loaded move. When it's refused for that, the move that was found really makes the trip quicker.
+- **Ranges.** The permitted ranges hold every safe interval, and no other. They rise without
+  touching, and only the last has no end.
+- **The shortest cycle** is safe, and no shorter interval is. The timetable is made for it.
+- **Tanks.** At a safe interval, there's no instant at which a tank holds two baskets.
+- **Rejections.** `--interval` rejects just the unsafe intervals. The two moves or soaks that it finds
+  really clash, at the number of cycles that it gives. No baskets clash at fewer cycles, and if a tank
+  clashes at that many, a tank's clash is the one found.
+- **Why two moves clash.** They're counted as carried at once just when they overlap. Otherwise the
+  empty trip is the one from the earlier to the later, it needs the table's time for that direction,
+  and it has the time between the two moves, which is less.
+- **The timetable** is only made for a safe interval. It has each move once, at exactly the time that
+  its basket's soaks require, and each empty trip takes the table's time for its direction. Each row
+  starts when and where the one before it ends. Together they last one interval, and leave the hoist
+  where it began.
+- **Writing a time** gives a number with exactly that value (src/notation.stet).
 
 ## What's only tested
 
-- Reading the file and the numbers, and wording the results, including the timetable's rows for empty
-  travel and waiting.
-- That the ranges come in rising order, and that the program finishes without an overflow. Arithmetic
-  is checked as it runs, so an overflow would stop the program and not give a wrong answer.
-- That "safe" means what it should. The ranges and verdicts are compared with a simulation of the
-  hoist and tanks on generated lines.
+- Splitting the file into words, handing what was read to the solver, and the wording and layout of
+  what's printed, including that each value, such as a basket's soak, goes in its right place.
+  Generated files are run through the command, and all that it prints is compared with a plain version
+  (src/model.tests).
+- That a good file or interval is accepted and a malformed one isn't, and each message about bad
+  input, including the times in a shortcut's.
+- That the hoist travels before it waits, and that a time is written in its shortest form.
+- That the program finishes without an overflow. Arithmetic is checked as it runs, so an overflow
+  would stop the program and not give a wrong answer.
+- That "safe" asks no more than it should. The ranges and verdicts are compared with a simulation of
+  the hoist and tanks on generated lines.
 
 A line of 1,000 tanks takes about a second. A hoist that's nearly instant takes longer, because it
 leaves so many ranges: 400 such tanks gave 5 million, in 20 seconds and 700 MB.
