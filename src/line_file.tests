@@ -1,3 +1,5 @@
+import ./sample_files { SampleFile }
+
 const sample = """
   load Dock  # A comment.
   move 3
@@ -54,6 +56,32 @@ test "a mistake in the table is reported with its line" {
   expect complaint("9 9 0", "9 9 0\nmove 1") == "11: expected nothing after the table's last row"
   expect complaint("Rinse 0 2", "Rinse 0 20")
     == "8: empty travel from Rinse to Dock takes 20, but the hoist could get there in 4 by way of move 2"
+}
+
+type Slip = first_word_misspelled | word_added | word_left_out
+
+test "any row with a wrong first word, or a word too many or too few, is refused" (
+  file: SampleFile,
+  slip: Slip,
+) {
+  rows: List<Text> = file.text().lines().map(row => "{row}")
+  for at, row in rows {
+    var mistyped = copy rows
+    mistyped[at] = match slip {
+      :first_word_misspelled => "x{row}"
+      :word_added => "{row} 1"
+      :word_left_out => "{row.cut_last(' ').0}"
+    }
+
+    // A header with the wrong number of stations only shows in the row below it.
+    is_seen_below = row.starts_with("empty ") and slip is not :first_word_misspelled
+    expect refused_line(mistyped.join("\n")) == if is_seen_below { at + 2 } else { at + 1 }
+  }
+}
+
+fn refused_line(text: Str) -> Int? {
+  _ = parse(text) catch e { return e.line_number }
+  none
 }
 
 test "a damaged file is read or refused, and never crashes the reader" (position: u16, byte: u8?) {
