@@ -58,6 +58,7 @@ fn solve(line: Line) -> Answer {
 
 fn judge(line: Line, interval: Fraction) -> Answer {
   claim result.exit_code == if is_safe(line, interval.exact()) { 0 } else { 1 }
+  claim before timetable.steps(_, chosen) { chosen == interval }
 
   if clash.find(line, interval) is some(found) {
     return Answer { text: report.rejection(line, interval, found), exit_code: 1 }
