@@ -299,8 +299,8 @@ test "an interval at which two moves touch, or nearly do, gets a true verdict" (
   with_tool(() => expect_verdict(file, interval))
 }
 
-// Generated lines are too short to clash more than two cycles apart, except by luck.
-test "a long line gets true verdicts, with clashes up to eight cycles apart" with scenarios {
+// Twelve tanks and a quick hoist.
+fn long_file() -> Text {
   var input = "load S0\n"
   for tank in 1..=12 { input.add("move 1\nsoak S{tank} {40 + tank * tank % 13}\n") }
   input.add("move 1\nunload S0\nempty {List.filled_by(13, station => "S{station}").join(" ")}\n")
@@ -310,6 +310,23 @@ test "a long line gets true verdicts, with clashes up to eight cycles apart" wit
     input.add("S{from} {times.join(" ")}\n")
   }
 
+  input
+}
+
+// Generated lines seldom have more than a few ranges.
+test "a long line gets every one of its many ranges" with scenarios {
+  long = line_file.parse(long_file())
+  ranges = intervals.permitted(long)
+  expect ranges.size > 20
+  with_tool(() => {
+    expect run_command("", input: long_file())
+      == CommandResult { stdout: model.solution(long, ranges) }
+  })
+}
+
+// Generated lines are too short to clash more than two cycles apart, except by luck.
+test "a long line gets true verdicts, with clashes up to eight cycles apart" with scenarios {
+  input = long_file()
   long = line_file.parse(input)
   with_tool(() => {
     var printed = ""
