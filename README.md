@@ -34,7 +34,9 @@ Out       8   6         4     2      0
 
 - The route comes first. Each `move` is a loaded trip, including lifting and lowering. A route may
   return to a tank and may unload where it loaded, as examples/shared-rinse.txt does.
-- The table has its rows in the order of its columns. The two directions may differ.
+- A tank holds one basket. The load and unload stations are taken to have room for any number.
+- The table has its rows in the order of its columns. The two directions may differ. An empty trip
+  takes the table's time, even if going by way of another station would be quicker.
 - Use any one unit of time. Times have up to 6 decimal places, and neither a time nor the whole route
   may be over 1,000,000,000. A name is one word, and `#` starts a comment.
 
@@ -80,7 +82,7 @@ The hoist would have to carry both at once.
 ```
 
 The exit code is 0 for an answer, 1 for a forbidden interval, 2 for bad input and 3 if the output
-couldn't be written.
+couldn't be written. A pipe that closes early, as with `| head`, gives 141.
 
 ## What's proved
 
