@@ -88,8 +88,8 @@ couldn't be written. A pipe that closes early, as with `| head`, gives 141.
 
 An interval is *safe* if no two baskets are ever in a tank together, and for any two of their moves,
 the hoist can finish the earlier one and travel empty to the later one in time (src/safety.stet).
-These hold whenever the program reaches an answer. The proofs begin once the file has been split
-into words, and end with the values that are put into the printed sentences and rows.
+The rules below hold whenever the program reaches an answer. They cover the work from the file's
+words to the answer. Printing that answer is only tested.
 
 - **Reading.** An accepted line has exactly the stations, moves, soaks and empty travel times that its
   file gives, with each trip in the direction that the table says. An accepted `--interval` has
@@ -106,16 +106,17 @@ into words, and end with the values that are put into the printed sentences and 
 - **Why two moves clash.** They're counted as carried at once just when they overlap. Otherwise the
   empty trip is the one from the earlier to the later, it needs the table's time for that direction,
   and it has the time between the two moves, which is less.
-- **The timetable** is only made for a safe interval. It has each move once, at exactly the time that
-  its basket's soaks require, and each empty trip takes the table's time for its direction. Each row
-  starts when and where the one before it ends. Together they last one interval, and leave the hoist
-  where it began.
+- **The timetable** is only made for a safe interval, which with `--interval` is the one asked about.
+  It has each move once, at exactly the time that its basket's soaks require, and each empty trip
+  takes the table's time for its direction. Each row starts when and where the one before it ends.
+  Together they last one interval, and leave the hoist where it began.
 - **Writing a time** gives a number with exactly that value (src/notation.stet).
 
 ## What's only tested
 
-- Splitting the file into words, handing what was read to the solver, and the wording and layout of
-  what's printed, including that each value, such as a basket's soak, goes in its right place.
+- Splitting the file into words, handing what was read to the solver, and the exit code.
+- Printing: the wording, the layout, and that every value appears in its right place. This includes
+  working out when a rejection's two baskets enter, and when their moves or soaks start and end.
   Generated files are run through the command, and all that it prints is compared with a plain version
   (src/model.tests).
 - That a good file or interval is accepted and a malformed one isn't, and each message about bad
