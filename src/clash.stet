@@ -1,8 +1,7 @@
 // Tests one interval, and finds the two moves or soaks that rule it out.
 import ./fraction { Fraction, Rational, exactly, whole }
-import ./line { Line, Move }
+import ./line { Line, Move, Time }
 import ./safety { hoist_clashes, is_safe, is_safe_lag, tank_clashes }
-import ./times { Ticks }
 
 pub type Resource = hoist | tank
 
@@ -66,14 +65,13 @@ fn soaks_that_clash(line: Line, lag: Fraction) -> (Size, Size)? {
     }
   }
 
+  (floor, ceiling) = (lag.floor(), lag.ceiling())
   for first in 0..line.soak_count() {
     for second in 0..line.soak_count() {
       a = line.soak(first)
       b = line.soak(second)
       if a.tank != b.tank { continue }
-      if not lag.is_below(whole(a.start - b.end)) and not whole(a.end - b.start).is_below(lag) {
-        return (first, second)
-      }
+      if a.start - b.end <= floor and ceiling <= a.end - b.start { return (first, second) }
     }
   }
 
@@ -88,10 +86,10 @@ fn moves_that_clash(line: Line, lag: Fraction) -> (Size, Size)? {
     }
   }
 
+  (floor, ceiling) = (lag.floor(), lag.ceiling())
   for first in 0..line.moves.size {
     for second in 0..line.moves.size {
-      if whole(-line.lag_needed(second, first)).is_below(lag)
-          and lag.is_below(whole(line.lag_needed(first, second))) {
+      if floor < line.lag_needed(first, second) and -line.lag_needed(second, first) < ceiling {
         return (first, second)
       }
     }
@@ -101,7 +99,7 @@ fn moves_that_clash(line: Line, lag: Fraction) -> (Size, Size)? {
 }
 
 // An empty trip that the hoist would have to make between two moves, in less time than it takes.
-pub data Shortfall { from: Size, to: Size, needs: Ticks, has: Fraction }
+pub data Shortfall { from: Size, to: Size, needs: Time, has: Fraction }
 
 // It's the trip and the time from `earlier` to `later`, whose basket is launched `lag` afterward.
 pub spec fn Shortfall.is_between(self, earlier: Move, later: Move, lag: Rational) -> Bool {

@@ -6,7 +6,7 @@ pub type Positive = Int where it > 0
 // It needn't be in lowest terms, so `==` doesn't say whether two fractions have the same value.
 pub data Fraction { numerator: i128, denominator: Positive = 1 }
 
-pub fn whole(number: Int) -> Fraction { Fraction { numerator: number } }
+pub fn whole(number: i128) -> Fraction { Fraction { numerator: number } }
 
 pub fn Fraction.is_below(self, other: Fraction) -> Bool {
   claim result == @exact().is_below(other.exact())
@@ -24,8 +24,21 @@ pub fn Fraction.divided_by(self, divisor: Positive) -> Fraction {
   Fraction { ..self, denominator: @denominator * divisor }
 }
 
-pub fn Fraction.plus(self, number: Int) -> Fraction {
-  Fraction { ..self, numerator: @numerator + i128(number) * @denominator }
+pub fn Fraction.plus(self, number: i128) -> Fraction {
+  Fraction { ..self, numerator: @numerator + number * @denominator }
+}
+
+// A loop that compares one fraction with many whole numbers can use these, and needn't multiply.
+pub fn Fraction.floor(self) -> i128 {
+  claim every number: i128 { @exact().is_below(exactly(number)) == (result < number) }
+
+  @numerator.floor_div(@denominator)
+}
+
+pub fn Fraction.ceiling(self) -> i128 {
+  claim every number: i128 { exactly(number).is_below(@exact()) == (number < result) }
+
+  (@numerator - 1).floor_div(@denominator) + 1
 }
 
 // A fraction of any size, so that a claim can cover every interval.

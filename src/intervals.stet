@@ -28,7 +28,7 @@ pub spec fn are_rising(ranges: [Range]) -> Bool {
 }
 
 // The lags strictly between `low` and `high`.
-data Window { low: Int, high: Int } where low < high
+data Window { low: i128, high: i128 } where low < high
 
 spec fn Window.has(self, lag: Rational) -> Bool {
   exactly(@low).is_below(lag) and lag.is_below(exactly(@high))
@@ -158,7 +158,7 @@ fn merged(take windows: List<Window>) -> Spans {
   }
 
   windows.retain(window => window.high > 0)
-  windows.sort_by_int(window => window.low)
+  windows.sort_by(window => window.low)
   var lags = Spans()
   for at, window in windows {
     invariant if at < windows.size { lags.all_start_by(whole(windows[at].low)) }

@@ -22,7 +22,7 @@ test "each end of a range runs cleanly, and a hair beyond it has a clash" (sampl
     var ends: List<(Fraction, Int)> = [(range.from, -1)]
     if range.to is some(to) { ends.push((to, 1)) }
     for (end, outward) in ends {
-      expect runs_cleanly(generated, Int(end.numerator), end.denominator)
+      expect runs_cleanly(generated, end.numerator, end.denominator)
       beyond = Fraction {
         numerator: end.numerator * 1000 + outward,
         denominator: end.denominator * 1000,

@@ -21,3 +21,10 @@ test "empty travel may be as slow as a loaded move, but no slower" {
   expect one_tank(4, 4) fails Shortcut { from: 0, to: 1, via: 0 }
   expect one_tank(3, 5) fails Shortcut { from: 1, to: 0, via: 1 }
 }
+
+test "a retimed line keeps its moves and its empty travel, in finer parts" {
+  thirds = one_tank(1, 2).retimed([0, 40], 3)
+  expect thirds.parts == 3 and thirds.empty_times == [[0, 3], [6, 0]]
+  expect thirds.moves
+    == [Move { from: 0, to: 1, start: 0, end: 9 }, Move { from: 1, to: 0, start: 40, end: 52 }]
+}

@@ -53,7 +53,9 @@ fn solve(line: Line) -> Answer {
   permitted = intervals.permitted(line)
   shortest = permitted[0].from
   cycle = report.hoist_cycle(line, shortest, timetable.steps(line, shortest))
-  Answer { text: "{report.ranges(permitted)}\nShortest cycle: {times.show(shortest)}\n\n{cycle}" }
+  Answer {
+    text: "{report.ranges(line, permitted)}\nShortest cycle: {times.show(shortest)}\n\n{cycle}",
+  }
 }
 
 fn judge(line: Line, interval: Fraction) -> Answer {

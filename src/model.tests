@@ -2,8 +2,7 @@
 // arithmetic or wording with the program.
 import ./fraction { Fraction }
 import ./intervals { Range }
-import ./line { Line }
-import ./times { Ticks }
+import ./line { Line, Time }
 
 // Writes `count / parts` ticks in units.
 pub fn written(count: i128, parts: Int = 1) -> Text {
@@ -189,7 +188,7 @@ fn hoist_clashes(line: Line, lag: i128, parts: Int) -> List<(Text, Text, Text)> 
 
 // Each shortcut that the line would have with this table: the station that it starts at, and what's
 // wrong with that station's row.
-pub fn shortcuts(line: Line, empty_times: [List<Ticks>]) -> List<(Text, Text)> {
+pub fn shortcuts(line: Line, empty_times: [List<Time>]) -> List<(Text, Text)> {
   var found = List<(Text, Text)>()
   for from in Set.of(line.moves.map(move => move.to)) {
     for to in Set.of(line.moves.map(move => move.from)) {

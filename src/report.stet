@@ -3,19 +3,25 @@ import unicode
 import ./clash { Clash, Shortfall }
 import ./fraction { Fraction, whole }
 import ./intervals { Range }
-import ./line { Line }
-import ./times { show, show_ticks }
+import ./line { Line, Time }
+import ./times
 import ./timetable { Step }
 
-pub fn ranges(permitted: [Range]) -> Text {
+fn show(line: Line, time: Fraction) -> Text { times.show(time.divided_by(line.parts)) }
+
+pub fn ranges(line: Line, permitted: [Range]) -> Text {
   var text = "Permitted intervals:\n"
-  for range in permitted { text.add("  {range_text(range)}\n") }
+  for range in permitted { text.add("  {range_text(line, range)}\n") }
   text
 }
 
-fn range_text(range: Range) -> Text {
-  to = range.to else return "{show(range.from)} or more"
-  if range.from.is_below(to) { "{show(range.from)} to {show(to)}" } else { "exactly {show(to)}" }
+fn range_text(line: Line, range: Range) -> Text {
+  to = range.to else return "{show(line, range.from)} or more"
+  if range.from.is_below(to) {
+    "{show(line, range.from)} to {show(line, to)}"
+  } else {
+    "exactly {show(line, to)}"
+  }
 }
 
 pub fn hoist_cycle(line: Line, interval: Fraction, steps: [Step]) -> Text {
@@ -27,11 +33,10 @@ pub fn hoist_cycle(line: Line, interval: Fraction, steps: [Step]) -> Text {
       :wait => ("", "wait at {line.stations[step.to]}")
     }
 
-    rows.push([show(step.start), show(step.end), basket, action])
+    rows.push([show(line, step.start), show(line, step.end), basket, action])
   }
 
-  var text =
-    "The hoist repeats this every {show(interval)}. Basket n enters at 0, and n-1 a cycle before.\n"
+  var text = "The hoist repeats this every {show(line, interval)}. Basket n enters at 0, and n-1 a cycle before.\n"
   for row in unicode.format_table(rows, []).lines() { text.add("  {row}\n") }
   text
 }
@@ -58,8 +63,8 @@ pub fn rejection(line: Line, interval: Fraction, clash: Clash) -> Text {
   }
 
   """
-    An interval of {show(interval)} is forbidden.
-    Baskets 1 and {clash.cycles + 1} enter {clash.cycles.with_noun("cycle", "cycles")} apart, at 0 and {show(lag)}.
+    An interval of {show(line, interval)} is forbidden.
+    Baskets 1 and {clash.cycles + 1} enter {clash.cycles.with_noun("cycle", "cycles")} apart, at 0 and {show(line, lag)}.
       Basket 1: {first}
       Basket {clash.cycles + 1}: {second}
     {problem}
@@ -69,7 +74,7 @@ pub fn rejection(line: Line, interval: Fraction, clash: Clash) -> Text {
 
 fn move_text(line: Line, index: Size, launch: Fraction) -> Text {
   move = line.moves[index]
-  "{move_name(line, index)} {during(launch, move.start, move.end)}"
+  "{move_name(line, index)} {during(line, launch, move.start, move.end)}"
 }
 
 fn move_name(line: Line, index: Size) -> Text {
@@ -78,17 +83,17 @@ fn move_name(line: Line, index: Size) -> Text {
 
 fn soak_text(line: Line, index: Size, launch: Fraction) -> Text {
   soak = line.soak(index)
-  "soak {index + 1} ({line.stations[soak.tank]}) {during(launch, soak.start, soak.end)}"
+  "soak {index + 1} ({line.stations[soak.tank]}) {during(line, launch, soak.start, soak.end)}"
 }
 
 fn trip(line: Line, from: Size, to: Size) -> Text { "{line.stations[from]} to {line.stations[to]}" }
 
-fn during(launch: Fraction, start: Int, end: Int) -> Text {
-  "from {show(launch.plus(start))} to {show(launch.plus(end))}"
+fn during(line: Line, launch: Fraction, start: Time, end: Time) -> Text {
+  "from {show(line, launch.plus(start))} to {show(line, launch.plus(end))}"
 }
 
 fn hoist_problem(line: Line, shortfall: Shortfall?) -> Text {
   short = shortfall else return "The hoist would have to carry both at once."
-  "Between them, the hoist needs {show_ticks(short.needs)} to travel empty from "
-    + "{trip(line, short.from, short.to)}, and has {show(short.has)}."
+  "Between them, the hoist needs {show(line, whole(short.needs))} to travel empty from "
+    + "{trip(line, short.from, short.to)}, and has {show(line, short.has)}."
 }

@@ -1,5 +1,5 @@
 // Generated files, with times of every size that a file may have.
-import ./line { Line, Move }
+import ./line { Line, Move, Time }
 import ./model { written }
 import ./samples { Sample }
 import ./times { Ticks }
@@ -43,7 +43,7 @@ pub fn SampleFile.line(self) -> Line {
 pub fn SampleFile.text(self) -> Text { @text_with(@line().empty_times) }
 
 // The same route, with another table of empty travel times.
-pub fn SampleFile.text_with(self, empty_times: [List<Ticks>]) -> Text {
+pub fn SampleFile.text_with(self, empty_times: [List<Time>]) -> Text {
   meant = @line()
   names = meant.stations
   var text = "load {names[meant.moves[0].from]}\n"
@@ -64,7 +64,7 @@ pub fn SampleFile.text_with(self, empty_times: [List<Ticks>]) -> Text {
   text
 }
 
-fn SampleFile.time(self, ticks: Int) -> Text {
+fn SampleFile.time(self, ticks: i128) -> Text {
   if not @has_trailing_zeros { return written(ticks) }
-  "{ticks / 1_000_000}.{(ticks % 1_000_000).zero_pad(6)}"
+  "{ticks / 1_000_000}.{Int(ticks % 1_000_000).zero_pad(6)}"
 }

@@ -49,15 +49,15 @@ pub fn Sample.line(self) -> Line {
 
 // Launches a basket every `ticks / parts` ticks, and follows the hoist and the tanks through the
 // moves in the order that they start. It shares no formula with the program.
-pub fn runs_cleanly(line: Line, ticks: Int, parts: Int) -> Bool {
+pub fn runs_cleanly(line: Line, ticks: i128, parts: Int) -> Bool {
   baskets = (line.moves[line.moves.size - 1].end + 6) * parts / ticks + 2
-  var jobs = List<(Int, Size)>()
+  var jobs = List<(i128, Size)>()
   for basket in 0..baskets {
     for index, move in line.moves { jobs.push((basket * ticks + move.start * parts, index)) }
   }
 
   jobs.sort()
-  var hoist_at = 0, free_at = 0, is_full = List.filled(line.stations.size, false)
+  var hoist_at = 0, free_at: i128 = 0, is_full = List.filled(line.stations.size, false)
   for (start, index) in jobs {
     move = line.moves[index]
     if free_at + line.empty_times[hoist_at][move.from] * parts > start { return false }

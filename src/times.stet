@@ -119,7 +119,7 @@ fn decimal_places(ticks: Int) -> Text {
   decimals
 }
 
-pub fn show_ticks(ticks: Int) -> Text { show(fraction.whole(ticks)) }
+pub fn show_ticks(ticks: i128) -> Text { show(fraction.whole(ticks)) }
 
 fn gcd(a: i128, b: i128) -> i128 {
   require a >= 0, b >= 0, a > 0 or b > 0

@@ -164,7 +164,7 @@ fn job_for(line: Line, move: Size, interval: Fraction) -> Job {
   require move < line.moves.size, interval.numerator > 0
   claim result.move == move and result.is_on_time(line, interval)
 
-  since_launch = i128(line.moves[move].start) * interval.denominator
+  since_launch = line.moves[move].start * interval.denominator
   Job {
     move,
     age: Size(since_launch / interval.numerator),
