@@ -49,6 +49,24 @@ pub fn Plan.settle(edit self, limit: Fraction) -> Bool {
   }
 }
 
+// Returns the plan with one more gap, settled.
+pub fn Plan.narrowed(take self, gap: Gap, limit: Fraction) -> Plan? {
+  claim every rival: Rival {
+    if (old self).admits(rival)
+        and rival.keeps(gap)
+        and not limit.exact().is_below(rival.interval()) {
+      result is some(plan) and plan.admits(rival)
+    }
+  }
+
+  @gaps.insert(0, gap)  // The delays spread from it, so it goes first.
+  prove every rival: Rival {
+    if (old self).admits(rival) and rival.keeps(gap) { @admits(rival) }
+  }
+
+  if @settle(limit) { self } else { none }
+}
+
 // Returns none once every gap is kept, or else a gap from a move to itself that they add up to.
 fn Plan.delay_moves(edit self) -> Gap? {
   claim @gaps == old @gaps and @timing.starts.size == old @timing.starts.size

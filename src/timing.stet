@@ -37,3 +37,85 @@ pub spec fn Rival.keeps_all(self, gaps: [Gap]) -> Bool {
 pub fn Timing.slack(self, gap: Gap) -> i128 {
   @starts[gap.to] - @starts[gap.from] - i128(gap.ticks) * @parts - gap.cycles * @cycle
 }
+
+// The shorter cycle wins, then the sooner last move, then the sooner second move, and so on. Moves
+// have fixed lengths, so that's the least total soak time, then the shortest soak 1, and so on.
+pub spec fn Rival.beats(self, other: Rival) -> Bool {
+  opaque
+
+  last = @starts.size - 1
+  if last < 0 or @starts.size != other.starts.size { return false }
+  if @interval().is_below(other.interval()) { return true }
+  if other.interval().is_below(@interval()) { return false }
+  if @start(last).is_below(other.start(last)) { return true }
+  not other.start(last).is_below(@start(last)) and @leads_from(0, other)
+}
+
+spec fn Rival.leads_from(self, move: Int, other: Rival) -> Bool {
+  decreases @starts.size - move
+
+  if not (0 <= move < @starts.size and move < other.starts.size) { return false }
+  @start(move).is_below(other.start(move))
+    or (not other.start(move).is_below(@start(move)) and @leads_from(move + 1, other))
+}
+
+pub fn Timing.is_better_than(self, other: Timing) -> Bool {
+  require @starts.size == other.starts.size, @starts.size > 0
+  claim result == @exact().beats(other.exact())
+
+  if @is_sooner(@cycle, other, other.cycle) is some(is_better) { return is_better }
+  last = @starts.size - 1
+  if @is_sooner(@starts[last], other, other.starts[last]) is some(is_better) { return is_better }
+  for move, start in @starts {
+    invariant @exact().leads_from(0, other.exact()) == @exact().leads_from(move, other.exact())
+
+    if @is_sooner(start, other, other.starts[move]) is some(is_better) { return is_better }
+  }
+
+  false
+}
+
+// Compares a time of this timing with a time of another. Returns none if they're equal.
+fn Timing.is_sooner(self, mine: i128, other: Timing, theirs: i128) -> Bool? {
+  spec a = Rational { numerator: mine, denominator: @parts }
+  spec b = Rational { numerator: theirs, denominator: other.parts }
+  claim (result == true) == a.is_below(b) and (result == false) == b.is_below(a)
+
+  // With `--interval`, all timings have the same parts, which may be too many to multiply by.
+  lead = if @parts == other.parts { theirs - mine } else { theirs * @parts - mine * other.parts }
+  if lead == 0 { none } else { lead > 0 }
+}
+
+pub proof fn beating_chains(a: Rival, b: Rival, c: Rival) {
+  require a.starts.size == b.starts.size, b.starts.size == c.starts.size
+  claim if a.beats(b) and b.beats(c) { a.beats(c) }
+  claim if a.beats(c) { a.beats(b) or b.beats(c) }
+
+  leading_chains(a, b, c, 0)
+}
+
+proof fn leading_chains(a: Rival, b: Rival, c: Rival, move: Int) {
+  require a.starts.size == b.starts.size, b.starts.size == c.starts.size, move >= 0
+  decreases a.starts.size - move
+  claim if a.leads_from(move, b) and b.leads_from(move, c) { a.leads_from(move, c) }
+  claim if a.leads_from(move, c) { a.leads_from(move, b) or b.leads_from(move, c) }
+
+  if move < a.starts.size { leading_chains(a, b, c, move + 1) }
+}
+
+pub proof fn winner_is_sooner_somewhere(a: Rival, b: Rival) {
+  require a.beats(b)
+  claim a.starts.size == b.starts.size and not b.interval().is_below(a.interval())
+  claim a.interval().is_below(b.interval())
+    or any move in 0..a.starts.size { a.start(move).is_below(b.start(move)) }
+
+  if a.leads_from(0, b) { leader_is_sooner_somewhere(a, b, 0) }
+}
+
+proof fn leader_is_sooner_somewhere(a: Rival, b: Rival, from: Int) {
+  require a.leads_from(from, b), a.starts.size == b.starts.size
+  decreases a.starts.size - from
+  claim any move in 0..a.starts.size { a.start(move).is_below(b.start(move)) }
+
+  if not a.start(from).is_below(b.start(from)) { leader_is_sooner_somewhere(a, b, from + 1) }
+}

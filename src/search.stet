@@ -1,0 +1,173 @@
+// Finds the best timing that keeps some gaps and obeys some rules, by branch and bound.
+//
+// It starts with the earliest timing that keeps the gaps. If that breaks a rule, any solution has
+// to keep one of two more gaps, so it tries each. A gap can only make a timing later, so a plan
+// that's no better than the best solution so far is dropped.
+import ./fraction { Fraction, Positive }
+import ./plan { Plan, unsettled }
+import ./timing { Gap, Rival, Timing }
+
+// Two baskets need the same thing. However many cycles apart they enter, either the older one is
+// done with it first, or the newer one is.
+pub data Rule { older_first: Gap, newer_first: Gap }
+
+pub fn Rule.older_leads(self, apart: Positive) -> Gap { Gap { ..@older_first, cycles: -apart } }
+
+pub fn Rule.newer_leads(self, apart: Positive) -> Gap { Gap { ..@newer_first, cycles: apart } }
+
+pub spec fn Rule.is_obeyed_by(self, rival: Rival) -> Bool {
+  every apart: Positive {
+    rival.keeps(@older_leads(apart)) or rival.keeps(@newer_leads(apart))
+  }
+}
+
+pub data Problem { move_count: Size, gaps: List<Gap>, rules: List<Rule> }
+
+pub spec fn Problem.is_solved_by(self, rival: Rival) -> Bool {
+  rival.starts.size == @move_count
+    and every start in rival.starts { start >= 0 }
+    and rival.keeps_all(@gaps)
+    and every rule in @rules { rule.is_obeyed_by(rival) }
+}
+
+pub spec fn is_candidate(
+  rival: Rival,
+  problem: Problem,
+  shortest: Fraction,
+  longest: Fraction,
+) -> Bool {
+  opaque
+
+  problem.is_solved_by(rival)
+    and not rival.interval().is_below(shortest.exact())
+    and not longest.exact().is_below(rival.interval())
+}
+
+// Looks at every cycle from `shortest` to `longest`. The claim says that it misses nothing better,
+// and it's for the caller to check what it finds.
+pub fn best(problem: Problem, shortest: Fraction, longest: Fraction) -> Timing? {
+  claim every rival: Rival {
+    if is_candidate(rival, problem, shortest, longest) { is_matched(rival, result) }
+  }
+
+  var root = Plan { gaps: problem.gaps, timing: unsettled(shortest, problem.move_count) }
+  prove every rival: Rival {
+    if is_candidate(rival, problem, shortest, longest) { root.admits(rival) }
+  }
+
+  if not root.settle(longest) { return none }
+  var open: List<Plan> = [root], found: Timing? = none
+  var order = List.filled_by(problem.rules.size, rule => Size(rule))
+  while not open.is_empty() {
+    invariant every rival: Rival {
+      if is_candidate(rival, problem, shortest, longest) {
+        is_matched(rival, found) or any plan in open { plan.admits(rival) }
+      }
+    }
+
+    next = open.remove(open.size - 1)
+    open.append(explore(problem, next, longest, edit found, edit order))
+  }
+
+  found
+}
+
+pub spec fn is_matched(rival: Rival, found: Timing?) -> Bool {
+  found is some(timing)
+    and timing.starts.size == rival.starts.size
+    and not rival.beats(timing.exact())
+}
+
+// Drops a plan, or takes it as the best so far, or splits it. Returns the plans that replace it.
+fn explore(
+  problem: Problem,
+  take plan: Plan,
+  longest: Fraction,
+  edit found: Timing?,
+  edit order: List<Size>,
+) -> List<Plan> {
+  claim every rival: Rival {
+    if is_matched(rival, old found) { is_matched(rival, found) }
+  }
+
+  claim every rival: Rival {
+    if problem.is_solved_by(rival)
+        and (old plan).admits(rival)
+        and not longest.exact().is_below(rival.interval()) {
+      is_matched(rival, found) or any next in result { next.admits(rival) }
+    }
+  }
+
+  proof plan_bounds_its_rivals(plan, found)
+  if found is some(timing) and not plan.timing.is_better_than(timing) { return [] }
+  (at, apart) = find_broken(problem.rules, order, plan.timing) else {
+    found = plan.timing
+    return []
+  }
+
+  plans = split(plan, problem.rules[order[at]], apart, found?.interval() else longest)
+
+  // A rule that ends one plan tends to end others, so it moves halfway to the front.
+  if plans.is_empty() {
+    rule = order.remove(at)
+    order.insert(at / 2, rule)
+  }
+
+  plans
+}
+
+// Returns the place in `order` of the first rule that's broken, and how many cycles apart.
+fn find_broken(rules: [Rule], order: [Size], timing: Timing) -> (Size, Positive)? {
+  for at, index in order {
+    rule = rules[index]
+
+    // This is the nearest basket that's too new to go first.
+    apart = Positive(max(timing.slack(rule.newer_first), 0) / timing.cycle + 1)
+    if timing.slack(rule.older_leads(apart)) < 0 { return (at, apart) }
+  }
+
+  none
+}
+
+// Returns a plan for each workable way to obey the rule, with the more promising one last.
+fn split(take plan: Plan, rule: Rule, apart: Positive, limit: Fraction) -> List<Plan> {
+  claim every rival: Rival {
+    if (old plan).admits(rival)
+        and rule.is_obeyed_by(rival)
+        and not limit.exact().is_below(rival.interval()) {
+      any next in result { next.admits(rival) }
+    }
+  }
+
+  older = plan.narrowed(rule.older_leads(apart), limit)
+  newer = plan.narrowed(rule.newer_leads(apart), limit)
+  match take (older, newer) {
+    (some(a), some(b)) => if a.timing.is_better_than(b.timing) { [b, a] } else { [a, b] }
+    (some(only), none) | (none, some(only)) => [only]
+    (none, none) => []
+  }
+}
+
+proof fn plan_bounds_its_rivals(plan: Plan, found: Timing?) {
+  claim every rival: Rival {
+    if plan.admits(rival) { is_matched(rival, plan.timing) }
+  } by {
+    if rival.beats(plan.timing.exact()) {
+      timing.winner_is_sooner_somewhere(rival, plan.timing.exact())
+    }
+  }
+
+  claim every rival: Rival {
+    if found is some(other) and other.starts.size == plan.timing.starts.size {
+      if plan.timing.exact().beats(other.exact()) {
+        if is_matched(rival, found) { is_matched(rival, plan.timing) }
+      } else {
+        if is_matched(rival, plan.timing) { is_matched(rival, found) }
+      }
+    }
+  } by {
+    if found is some(other) and rival.starts.size == other.starts.size {
+      timing.beating_chains(rival, plan.timing.exact(), other.exact())
+    }
+  }
+}
