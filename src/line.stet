@@ -14,6 +14,8 @@ pub fn Move.length(self) -> Time { @end - @start }
 // What a basket does between two moves. Soak i comes after move i.
 pub data Soak { tank: Size, start: Time, end: Time }
 
+pub fn Soak.length(self) -> Time { @end - @start }
+
 pub type Line {
   pub readonly stations: List<Text>,
   pub readonly moves: List<Move>,

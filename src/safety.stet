@@ -40,6 +40,11 @@ pub spec fn is_safe(line: Line, interval: Rational) -> Bool {
   }
 }
 
+// The same for an interval in ticks, whatever parts of a tick the line counts in.
+pub spec fn permits(line: Line, ticks: Rational) -> Bool {
+  ticks.numerator > 0 and is_safe(line, ticks.times(line.parts))
+}
+
 pub proof fn safe_at(line: Line, interval: Rational, cycles: Int) {
   require is_safe(line, interval), 1 <= cycles <= Int.max_value()
   claim is_safe_lag(line, interval.times(cycles))

@@ -50,7 +50,7 @@ pub fn Sample.line(self) -> Line {
 // Launches a basket every `ticks / parts` ticks, and follows the hoist and the tanks through the
 // moves in the order that they start. It shares no formula with the program.
 pub fn runs_cleanly(line: Line, ticks: i128, parts: Int) -> Bool {
-  baskets = (line.moves[line.moves.size - 1].end + 6) * parts / ticks + 2
+  baskets = (line.moves[line.moves.size - 1].end + 6 * line.parts) * parts / ticks + 2
   var jobs = List<(i128, Size)>()
   for basket in 0..baskets {
     for index, move in line.moves { jobs.push((basket * ticks + move.start * parts, index)) }

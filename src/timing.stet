@@ -63,26 +63,34 @@ pub fn Timing.is_better_than(self, other: Timing) -> Bool {
   require @starts.size == other.starts.size, @starts.size > 0
   claim result == @exact().beats(other.exact())
 
-  if @is_sooner(@cycle, other, other.cycle) is some(is_better) { return is_better }
+  if @is_sooner(@cycle, other.cycle, other.parts) is some(is_better) { return is_better }
   last = @starts.size - 1
-  if @is_sooner(@starts[last], other, other.starts[last]) is some(is_better) { return is_better }
+  if @is_sooner(@starts[last], other.starts[last], other.parts) is some(is_better) {
+    return is_better
+  }
+
   for move, start in @starts {
     invariant @exact().leads_from(0, other.exact()) == @exact().leads_from(move, other.exact())
 
-    if @is_sooner(start, other, other.starts[move]) is some(is_better) { return is_better }
+    if @is_sooner(start, other.starts[move], other.parts) is some(is_better) { return is_better }
   }
 
   false
 }
 
-// Compares a time of this timing with a time of another. Returns none if they're equal.
-fn Timing.is_sooner(self, mine: i128, other: Timing, theirs: i128) -> Bool? {
+pub fn Timing.has_cycle_between(self, shortest: Fraction, longest: Fraction) -> Bool {
+  @is_sooner(@cycle, shortest.numerator, shortest.denominator) != true
+    and @is_sooner(@cycle, longest.numerator, longest.denominator) != false
+}
+
+// Compares a time of this timing with one in other parts. Returns none if they're equal.
+fn Timing.is_sooner(self, mine: i128, theirs: i128, their_parts: Positive) -> Bool? {
   spec a = Rational { numerator: mine, denominator: @parts }
-  spec b = Rational { numerator: theirs, denominator: other.parts }
+  spec b = Rational { numerator: theirs, denominator: their_parts }
   claim (result == true) == a.is_below(b) and (result == false) == b.is_below(a)
 
   // With `--interval`, all timings have the same parts, which may be too many to multiply by.
-  lead = if @parts == other.parts { theirs - mine } else { theirs * @parts - mine * other.parts }
+  lead = if @parts == their_parts { theirs - mine } else { theirs * @parts - mine * their_parts }
   if lead == 0 { none } else { lead > 0 }
 }
 

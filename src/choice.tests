@@ -1,0 +1,77 @@
+import ./samples { Sample, runs_cleanly }
+import ./times { Ticks }
+
+type Widening = Int where 0 <= it <= 8
+
+// Up to three of a sample's soaks get a window.
+data SampleRecipe { sample: Sample, windows: [(u8, Widening); 3] }
+
+fn SampleRecipe.recipe(self) -> Recipe {
+  var most = @sample.dips.map(dip => Ticks(dip.soak))
+  if not most.is_empty() {
+    for (pick, extra) in @windows { most[pick % most.size] += extra }
+  }
+
+  Recipe { line: @sample.line(), most, has_windows: true }
+}
+
+// Every choice whose soaks are whole parts of a tick, in the order that the ticket breaks ties.
+fn every_choice(recipe: Recipe, parts: Positive) -> List<List<i128>> {
+  var all: List<List<i128>> = [[]]
+  for i, most in recipe.most {
+    var longer = List<List<i128>>()
+    for soaks in all {
+      for length in recipe.line.soak(i).length() * parts..=most * parts {
+        longer.push(soaks + [length])
+      }
+    }
+
+    all = longer
+  }
+
+  all.sorted_by(soaks => soaks.sum())
+}
+
+fn with_soaks(recipe: Recipe, soaks: [i128], parts: Positive) -> Line {
+  var starts: List<i128> = [0]
+  for i, soak in soaks {
+    starts.push(starts[i] + recipe.line.moves[i].length() * parts + soak)
+  }
+
+  recipe.line.retimed(starts, parts)
+}
+
+// At one interval, the best soaks are sums of whole ticks and cycles, so no finer ones need trying.
+fn first_that_runs(recipe: Recipe, ticks: i128, parts: Positive) -> Line? {
+  for soaks in every_choice(recipe, parts) {
+    line = with_soaks(recipe, soaks, parts)
+    if clash.find(line, whole(ticks)) is none { return line }
+  }
+
+  none
+}
+
+test "no whole soaks have a shorter cycle, or win the tie" (generated: SampleRecipe) {
+  recipe = generated.recipe()
+  choice = for_shortest_cycle(recipe)
+  cycle = choice.interval.divided_by(choice.line.parts)
+  chosen = List.filled_by(recipe.most.size, i => i128(choice.line.soak(i).length()))
+  expect runs_cleanly(choice.line, choice.interval.numerator, 1)
+  for soaks in every_choice(recipe, 1) {
+    theirs = intervals.permitted(with_soaks(recipe, soaks, 1))[0].from
+    scaled = soaks.map(soak => soak * choice.line.parts)
+    expect not theirs.is_below(cycle)
+    expect cycle.is_below(theirs) or (chosen.sum(), chosen) <= (scaled.sum(), scaled)
+  }
+}
+
+test "an interval gets the first soaks that work, of all that there are" (
+  generated: SampleRecipe,
+  above: Widening,
+) {
+  recipe = generated.recipe()
+  shortest = for_shortest_cycle(recipe)
+  halves = shortest.interval.numerator * 2 / shortest.line.parts + above * above - 1
+  choice = for_interval(recipe, Fraction { numerator: halves, denominator: 2 })
+  expect choice?.line == first_that_runs(recipe, halves, 2)
+}

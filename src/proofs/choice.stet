@@ -1,0 +1,89 @@
+// These lemmas restate a line's times, which count in its own parts, as those of a timing.
+part of choice
+
+// What the line has to spare over a gap, before any cycles are counted.
+spec fn spare(gap: Gap, line: Line) -> Int {
+  require gap.from < line.moves.size, gap.to < line.moves.size
+
+  line.moves[gap.to].start - line.moves[gap.from].start - gap.ticks * line.parts
+}
+
+spec fn is_clear(rule: Rule, line: Line, lag: Rational) -> Bool {
+  (older, newer) = (rule.older_first, rule.newer_first)
+  max(max(older.from, older.to), max(newer.from, newer.to)) < line.moves.size
+    and not (lag.is_below(fraction.exactly(-spare(older, line)))
+      and fraction.exactly(spare(newer, line)).is_below(lag))
+}
+
+proof fn keeps_with_time_to_spare(gap: Gap, line: Line, ticks: Rational) {
+  require gap.from < line.moves.size, gap.to < line.moves.size
+  claim timing_of(line, ticks).keeps(gap)
+    == (spare(gap, line) * ticks.denominator >= gap.cycles * ticks.numerator * line.parts)
+}
+
+proof fn needed_by_every_line(gap: Gap, recipe: Recipe) {
+  require gap.from < recipe.line.moves.size, gap.to < recipe.line.moves.size, gap.cycles == 0
+  require every other: Line {
+    if recipe.allows(other) { spare(gap, other) >= 0 }
+  }
+
+  claim is_needed(gap, recipe)
+
+  prove every other: Line {
+    every ticks: Rational {
+      if is_workable(recipe, other, ticks) { timing_of(other, ticks).keeps(gap) }
+    }
+  } by {
+    keeps_with_time_to_spare(gap, other, ticks)
+  }
+}
+
+proof fn binding_on_every_line(rule: Rule, recipe: Recipe) {
+  require every other: Line {
+    every lag: Rational {
+      if recipe.allows(other) and safety.is_safe_lag(other, lag) { is_clear(rule, other, lag) }
+    }
+  }
+
+  claim is_binding(rule, recipe)
+
+  prove every other: Line {
+    every ticks: Rational {
+      every apart: Positive {
+        if is_workable(recipe, other, ticks) {
+          timing_of(other, ticks).keeps(rule.older_leads(apart))
+            or timing_of(other, ticks).keeps(rule.newer_leads(apart))
+        }
+      }
+    }
+  } by {
+    safe_at(other, ticks.times(other.parts), apart)
+    someone_leads(rule, other, ticks, apart)
+  }
+}
+
+proof fn someone_leads(rule: Rule, line: Line, ticks: Rational, apart: Positive) {
+  require is_clear(rule, line, ticks.times(line.parts).times(apart))
+  claim timing_of(line, ticks).keeps(rule.older_leads(apart))
+    or timing_of(line, ticks).keeps(rule.newer_leads(apart))
+
+  keeps_with_time_to_spare(rule.older_leads(apart), line, ticks)
+  keeps_with_time_to_spare(rule.newer_leads(apart), line, ticks)
+}
+
+proof fn same_interval(line: Line, ticks: Rational) {
+  claim not timing_of(line, ticks).interval().is_below(ticks)
+  claim not ticks.is_below(timing_of(line, ticks).interval())
+}
+
+// The first move takes a tick or more, and has to end before it starts again.
+proof fn cycle_is_a_tick_or_more(recipe: Recipe, line: Line, ticks: Rational) {
+  require is_workable(recipe, line, ticks)
+  claim not ticks.is_below(fraction.exactly(1))
+
+  lag = ticks.times(line.parts).times(1)
+  safe_at(line, ticks.times(line.parts), 1)
+  prove not hoist_clashes(line, 0, 0, lag)
+  prove line.moves[0].end - line.moves[0].start >= line.parts
+  prove not lag.is_below(fraction.exactly(line.parts))
+}
