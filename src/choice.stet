@@ -30,6 +30,17 @@ pub spec fn timing_of(line: Line, ticks: Rational) -> Rival {
   }
 }
 
+// The soaks are within their windows, and permit an interval that no other soaks can shorten.
+pub spec fn is_quickest(recipe: Recipe, line: Line) -> Bool {
+  any cycle: Rational {
+    is_workable(recipe, line, cycle) and every other: Line {
+      every ticks: Rational {
+        if is_workable(recipe, other, ticks) { not ticks.is_below(cycle) }
+      }
+    }
+  }
+}
+
 pub fn for_shortest_cycle(recipe: Recipe) -> Choice {
   claim recipe.allows(result.line)
   claim result.interval.numerator > 0 and is_safe(result.line, result.interval.exact())
@@ -40,6 +51,8 @@ pub fn for_shortest_cycle(recipe: Recipe) -> Choice {
   } by {
     cycle_is_a_tick_or_more(recipe, other, ticks)
   }
+
+  claim is_quickest(recipe, result.line) by { works_in_ticks(recipe, result, result.ticks()) }
 
   at_least_soaks = intervals.permitted(recipe.line)[0].from
   best_between(recipe, whole(1), at_least_soaks) else panic("the search missed the least soaks")
@@ -52,6 +65,10 @@ pub fn for_interval(recipe: Recipe, ticks: Fraction) -> Choice? {
       and is_between(choice.ticks(), ticks, ticks)
   } else {
     every other: Line { not is_workable(recipe, other, ticks.exact()) }
+  }
+
+  claim if result is some(choice) { is_workable(recipe, choice.line, ticks.exact()) } by {
+    if result is some(found) { works_in_ticks(recipe, found, ticks.exact()) }
   }
 
   best_between(recipe, ticks, ticks)

@@ -2,6 +2,7 @@
 import ./fraction { exactly }
 import ./line { Line, Move, Shortcut }
 import ./notation { decimal_value, is_worth }
+import ./recipe { Recipe }
 import ./times { Ticks, max_time, parse_time, show_ticks }
 
 pub data Mistake { line_number: Int, message: Text }
@@ -34,8 +35,17 @@ spec fn gives_route(rows: [Row], line: Line) -> Bool {
   }
 }
 
+// A soak's most is the last word of its row, whether or not it has a window.
+spec fn gives_windows(rows: [Row], recipe: Recipe) -> Bool {
+  rows.size > 2 * recipe.most.size
+    and every i, most in recipe.most {
+      rows[2 * i + 2].has_time(rows[2 * i + 2].words.size - 1, most)
+    }
+    and recipe.has_windows == any i in 0..recipe.most.size { rows[2 * i + 2].words.size > 3 }
+}
+
 // The rows from `header` on are the table, whose row is where a trip starts.
-spec fn gives_table(rows: [Row], header: Int, stations: [Text], times: [List<Ticks>]) -> Bool {
+spec fn gives_table(rows: [Row], header: Int, stations: [Text], times: [List<Int>]) -> Bool {
   header >= 0
     and rows.size == header + 1 + stations.size
     and times.size == stations.size
@@ -46,15 +56,18 @@ spec fn gives_table(rows: [Row], header: Int, stations: [Text], times: [List<Tic
     }
 }
 
-pub fn parse(text: Str) -> Line { read_line(split_rows(text.trim_prefix("\u{feff}"))) }
+pub fn parse(text: Str) -> Recipe { read_line(split_rows(text.trim_prefix("\u{feff}"))) }
 
 // The line has just the stations and the times that the rows give, and no row is left out.
-fn read_line(take file: Rows) -> Line {
+fn read_line(take file: Rows) -> Recipe {
   proved require file.taken == 0
   claim if succeeds {
-    gives_route(old file.all, result)
-      and gives_table(old file.all, 2 * result.moves.size + 1, result.stations, result.empty_times)
+    line = result.line
+    gives_route(old file.all, line)
+      and gives_table(old file.all, 2 * line.moves.size + 1, line.stations, line.empty_times)
   }
+
+  claim if succeeds { gives_windows(old file.all, result) }
 
   var rows = file  // A local is freed after its last use, which is before the table is copied.
   legs = read_route(edit rows)
@@ -69,9 +82,15 @@ fn read_line(take file: Rows) -> Line {
     })
   }
 
-  Line(empty.stations, moves, empty.times) catch shortcut {
+  line = Line(empty.stations, moves, empty.times) catch shortcut {
     fail empty.explain(shortcut, moves[shortcut.via])
   }
+
+  soaks = List.filled_by(line.soak_count(), soak => legs[soak].to)
+  prove every i, row in soaks { row == (old file.all)[2 * i + 2] }
+  most = soaks.map(row => row.last_time())
+  prove every i, row in soaks { row.has_time(row.words.size - 1, most[i]) }
+  Recipe { line, most, has_windows: soaks.any(row => row.words.size > 3) }
 }
 
 fn split_rows(text: Str) -> Rows {
@@ -112,10 +131,27 @@ fn Row.time(self, word: Str) -> Ticks {
     else fail @mistake("`{word}` isn't a time from 0 to {max_time} with at most 6 decimal places")
 }
 
-// Returns when the move or soak on this row ends.
+fn Row.last_time(self) -> Ticks {
+  claim if succeeds { @has_time(@words.size - 1, result) }
+
+  @time(@words[@words.size - 1])
+}
+
+// Returns when the move or soak on this row ends, if it takes its most.
 fn Row.end_after(self, start: Ticks) -> Ticks {
-  Ticks.of(start + @time(@words[@words.size - 1]))
-    else fail @mistake("the route takes longer than {max_time}")
+  Ticks.of(start + @last_time()) else fail @mistake("the route takes longer than {max_time}")
+}
+
+fn Row.least_soak(self, expected: Str) -> Ticks {
+  if @words[0] == "soak" and @words.size > 3 and @words[2..].has("to") {
+    if @words.size != 5 or @words[3] != "to" { fail @mistake("expected `soak TANK LEAST to MOST`") }
+  } else if not @is_step("soak", 2) {
+    fail @mistake("expected {expected}")
+  }
+
+  least = @time(@words[2])
+  if @last_time() < least { fail @mistake("a soak's most can't be below its least") }
+  least
 }
 
 // The same as `gives_route`, before the stations have been looked up.
@@ -139,6 +175,7 @@ fn read_route(edit rows: Rows) -> List<Leg> {
   if not load.is_step("load", 1) { fail load.mistake("expected `load STATION`") }
 
   var legs = List<Leg>(), from = load, start: Ticks = 0
+  var latest: Ticks = 0  // The route's limit counts each soak at its most.
   loop {
     invariant rows.all == old rows.all and rows.taken == 2 * legs.size + 1
     invariant gives_legs(rows.all, legs) and from == rows.all[2 * legs.size]
@@ -146,15 +183,17 @@ fn read_route(edit rows: Rows) -> List<Leg> {
 
     move = rows.next("`move TIME`")
     if not move.is_step("move", 1) { fail move.mistake("expected `move TIME`") }
-    end = move.end_after(start)
+    latest = move.end_after(latest)
+    end = Ticks(start + move.last_time())
     if end == start { fail move.mistake("a move has to take some time") }
 
     expected = "`soak TANK TIME` or `unload STATION`"
     to = rows.next(expected)
     legs.push(Leg { from, to, start, end })
     if to.is_step("unload", 1) { break }
-    if not to.is_step("soak", 2) { fail to.mistake("expected {expected}") }
-    start = to.end_after(end)
+    least = to.least_soak(expected)
+    latest = to.end_after(latest)
+    start = end + least
     from = to
   }
 

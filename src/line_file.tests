@@ -20,7 +20,7 @@ fn complaint(part: Str, replacement: Str) -> Text {
 }
 
 test "reads the route and the table, whose rows are where the hoist starts" {
-  read = parse(each("", "\u{feff}") + sample.replace("\n", each("\n", "\r\n")))
+  read = parse(each("", "\u{feff}") + sample.replace("\n", each("\n", "\r\n"))).line
   expect read.stations == ["Rinse", "Dock", "Spare"]
   expect read.moves == [
     Move { from: 1, to: 0, start: 0, end: 3_000_000 },
@@ -44,6 +44,36 @@ test "a mistake in the route is reported with its line" {
     == "3: Rinse loads or unloads, so it can't also be a tank"
   expect complaint("unload Dock", "unload Rinse")
     == "3: Rinse loads or unloads, so it can't also be a tank"
+}
+
+test "a window gives a soak its least and its most, even if they're the same" {
+  windowed = parse(sample.replace("10.5", "10.5 to 12"))
+  expect windowed == Recipe { line: parse(sample).line, most: [12_000_000], has_windows: true }
+  expect parse(sample).most == [10_500_000] and not parse(sample).has_windows
+  expect parse(sample.replace("10.5", "10.5 to 10.5"))
+    == Recipe { ..parse(sample), has_windows: true }
+}
+
+test "a tank may be called `to`" {
+  expect not parse(sample.replace("Rinse", "to")).has_windows
+  expect parse(sample.replace("Rinse", "to").replace("10.5", "0 to 1")).most == [1_000_000]
+}
+
+test "a mistake in a window is reported with its line" {
+  expect complaint("10.5", "10.5 to 10.499999") == "3: a soak's most can't be below its least"
+  expect complaint("10.5", each("10 to", "to 12", "10 to 12 14", "10 12 to", "1 to 2 to 3"))
+    == "3: expected `soak TANK LEAST to MOST`"
+  expect complaint("10.5", each("10 - 12", "10 TO 12", "10 to12"))
+    == "3: expected `soak TANK TIME` or `unload STATION`"
+  expect complaint("10.5", each("25/2 to 13", "10 to 25/2"))
+    == "3: `25/2` isn't a time from 0 to 1000000000 with at most 6 decimal places"
+  expect complaint("move 3", "move 3 to 4") == "2: expected `move TIME`"
+}
+
+test "the route's limit counts a soak at its most" {
+  expect complaint("10.5", "1 to 999999993") == "accepted"
+  expect complaint("10.5", "1 to 999999993.000001") == "5: the route takes longer than 1000000000"
+  expect complaint("10.5", "1 to 999999998") == "3: the route takes longer than 1000000000"
 }
 
 test "a mistake in the table is reported with its line" {

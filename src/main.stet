@@ -4,11 +4,13 @@
 import cli
 import io
 import system
+import ./choice { is_between, is_quickest, is_workable }
 import ./clash
 import ./fraction { Fraction, Rational }
 import ./intervals
 import ./line { Line }
 import ./line_file
+import ./recipe { Recipe }
 import ./report
 import ./safety { is_safe }
 import ./times
@@ -26,7 +28,7 @@ type BadInput { message: Text }
 
 data Answer { text: Text, exit_code: u8 = 0 }
 
-fn read_line(file: cli.File?) -> Line {
+fn read_line(file: cli.File?) -> Recipe {
   bytes = io.reader_or_stdin(file?.path()).read_all() catch e { fail BadInput { message: "{e}" } }
   text = bytes.utf8() else fail BadInput { message: "the input isn't UTF-8 text" }
   line_file.parse(text) catch e {
@@ -40,7 +42,14 @@ fn read_interval(text: Str) -> Fraction {
   }
 }
 
-fn solve(line: Line) -> Answer {
+fn solve(recipe: Recipe) -> Answer {
+  if not recipe.has_windows { return solution(recipe, recipe.line) }
+  solution(recipe, choice.for_shortest_cycle(recipe).line)
+}
+
+fn solution(recipe: Recipe, line: Line) -> Answer {
+  proved require if recipe.has_windows { is_quickest(recipe, line) } else { line == recipe.line }
+
   // The timetable is for the shortest cycle. `timetable.steps` itself requires that it's safe.
   claim before timetable.steps(_, chosen) {
     every interval: Rational {
@@ -50,24 +59,55 @@ fn solve(line: Line) -> Answer {
     }
   }
 
+  // The soaks, the ranges and the timetable are all those of one line.
+  claim before report.chosen_soaks(_, shown) { shown == line }
+  claim before intervals.permitted(shown) { shown == line }
+  claim before timetable.steps(shown, _) { shown == line }
+
   permitted = intervals.permitted(line)
   shortest = permitted[0].from
   cycle = report.hoist_cycle(line, shortest, timetable.steps(line, shortest))
-  Answer {
-    text: "{report.ranges(line, permitted)}\nShortest cycle: {times.show(shortest)}\n\n{cycle}",
-  }
+  soaks = report.chosen_soaks(recipe, line)
+  ranges = report.ranges(line, permitted, recipe.has_windows)
+  Answer { text: "{soaks}{ranges}\nShortest cycle: {report.show(line, shortest)}\n\n{cycle}" }
 }
 
-fn judge(line: Line, interval: Fraction) -> Answer {
-  claim result.exit_code == if is_safe(line, interval.exact()) { 0 } else { 1 }
-  claim before timetable.steps(_, chosen) { chosen == interval }
-
-  if clash.find(line, interval) is some(found) {
-    return Answer { text: report.rejection(line, interval, found), exit_code: 1 }
+fn judge(recipe: Recipe, interval: Fraction) -> Answer {
+  spec is_permitted = if recipe.has_windows {
+    any line: Line { is_workable(recipe, line, interval.exact()) }
+  } else {
+    is_safe(recipe.line, interval.exact())
   }
 
+  claim result.exit_code == if is_permitted { 0 } else { 1 }
+  claim before timetable.steps(line, chosen) {
+    if recipe.has_windows {
+      recipe.allows(line) and is_between(chosen.exact().divided_by(line.parts), interval, interval)
+    } else {
+      line == recipe.line and chosen == interval
+    }
+  }
+
+  if recipe.has_windows and choice.for_interval(recipe, interval) is some(chosen) {
+    return approval(recipe, chosen.line, chosen.interval)
+  }
+
+  if clash.find(recipe.line, interval) is some(found) {
+    text = report.rejection(recipe.line, interval, found, recipe.has_windows)
+    return Answer { text, exit_code: 1 }
+  }
+
+  if recipe.has_windows { panic("the search missed the least soaks") }
+  approval(recipe, recipe.line, interval)
+}
+
+fn approval(recipe: Recipe, line: Line, interval: Fraction) -> Answer {
+  proved require is_safe(line, interval.exact())
+  claim before report.chosen_soaks(_, shown) { timetable.steps(shown, _) called }
+
   cycle = report.hoist_cycle(line, interval, timetable.steps(line, interval))
-  Answer { text: "An interval of {times.show(interval)} is permitted.\n\n{cycle}" }
+  soaks = report.chosen_soaks(recipe, line)
+  Answer { text: "An interval of {report.show(line, interval)} is permitted.\n\n{soaks}{cycle}" }
 }
 
 fn answer(options: Options) -> Answer {

@@ -5,6 +5,7 @@ import ./sample_files { SampleFile }
 
 const rinse: [u8] = embed "../examples/rinse.txt"
 const shared_rinse: [u8] = embed "../examples/shared-rinse.txt"
+const windows: [u8] = embed "../examples/windows.txt"
 
 // No empty trip takes as long as the trip back, and the route returns to Rinse.
 const uphill = """
@@ -28,7 +29,7 @@ fn with_tool(scene: fn()) {
   scenarios.run(
     main,
     autostart: false,
-    files: [("rinse", rinse.utf8_lossy()), ("uphill", uphill)],
+    files: [("rinse", rinse.utf8_lossy()), ("uphill", uphill), ("windows", windows.utf8_lossy())],
     scene,
   )
 }
@@ -315,7 +316,7 @@ fn long_file() -> Text {
 
 // Generated lines seldom have more than a few ranges.
 test "a long line gets every one of its many ranges" with scenarios {
-  long = line_file.parse(long_file())
+  long = line_file.parse(long_file()).line
   ranges = intervals.permitted(long)
   expect ranges.size > 20
   with_tool(() => {
@@ -327,7 +328,7 @@ test "a long line gets every one of its many ranges" with scenarios {
 // Generated lines are too short to clash more than two cycles apart, except by luck.
 test "a long line gets true verdicts, with clashes up to eight cycles apart" with scenarios {
   input = long_file()
-  long = line_file.parse(input)
+  long = line_file.parse(input).line
   with_tool(() => {
     var printed = ""
     for thirds in 150..300 {
@@ -366,5 +367,90 @@ test "a file is refused just when its table has a shortcut, and the message is t
   with_tool(() => {
     result = run_command("", input: input)
     if refusals.is_empty() { expect result.exit_code == 0 } else { expect refusals.has(result) }
+  })
+}
+
+test "the soaks are chosen for the shortest cycle" with scenarios {
+  with_tool(() => {
+    expect run_command("windows") == CommandResult {
+      stdout: """
+        Chosen soaks:
+          Soak  Tank      Least  Most  Chosen
+          1     Degrease  30     40    30
+          2     Etch      20     20    20
+          3     Rinse     45     60    50
+
+        Permitted intervals with these soaks:
+          exactly 74
+          94 to 108
+          132 or more
+
+        Shortest cycle: 74
+
+        The hoist repeats this every 74. Basket n enters at 0, and n-1 a cycle before.
+          Start  End  Basket  Hoist
+          0      6    n       move 1 (In to Degrease)
+          6      36           wait at Degrease
+          36     42   n       move 2 (Degrease to Etch)
+          42     44           empty (Etch to Rinse)
+          44     50   n-1     move 4 (Rinse to Out)
+          50     54           empty (Out to Etch)
+          54     62           wait at Etch
+          62     68   n       move 3 (Etch to Rinse)
+          68     74           empty (Rinse to In)
+
+        """,
+    }
+  })
+}
+
+test "the soaks are chosen afresh for an interval" with scenarios {
+  with_tool(() => {
+    expect run_command("windows --interval '104 1/3'") == CommandResult {
+      stdout: """
+        An interval of 104 1/3 is permitted.
+
+        Chosen soaks:
+          Soak  Tank      Least  Most  Chosen
+          1     Degrease  30     40    30
+          2     Etch      20     20    20
+          3     Rinse     45     60    46 1/3
+
+        The hoist repeats this every 104 1/3. Basket n enters at 0, and n-1 a cycle before.
+          Start  End      Basket  Hoist
+          0      6        n       move 1 (In to Degrease)
+          6      10               empty (Degrease to Rinse)
+          10     16       n-1     move 4 (Rinse to Out)
+          16     22               empty (Out to Degrease)
+          22     36               wait at Degrease
+          36     42       n       move 2 (Degrease to Etch)
+          42     62               wait at Etch
+          62     68       n       move 3 (Etch to Rinse)
+          68     74               empty (Rinse to In)
+          74     104 1/3          wait at In
+
+        """,
+    }
+  })
+}
+
+test "an interval above the shortest cycle may have no choice" with scenarios {
+  with_tool(() => {
+    expect run_command("windows --interval 85") == forbidden("""
+      An interval of 85 is forbidden.
+      No choice of soaks permits it. With every soak at its least:
+      Baskets 1 and 2 enter 1 cycle apart, at 0 and 85.
+        Basket 1: move 4 (Rinse to Out) from 113 to 119
+        Basket 2: move 2 (Degrease to Etch) from 121 to 127
+      Between them, the hoist needs 6 to travel empty from Out to Degrease, and has 2.
+      """)
+  })
+}
+
+test "a most below its least is bad input" with scenarios {
+  input = windows.utf8_lossy().lines()[2..].join("\n").replace("45 to 60", "45 to 44")
+  with_tool(() => {
+    expect run_command("", input: input)
+      == refused("line 7: a soak's most can't be below its least")
   })
 }

@@ -4,13 +4,44 @@ import ./clash { Clash, Shortfall }
 import ./fraction { Fraction, whole }
 import ./intervals { Range }
 import ./line { Line, Time }
+import ./recipe { Recipe }
 import ./times
 import ./timetable { Step }
 
-fn show(line: Line, time: Fraction) -> Text { times.show(time.divided_by(line.parts)) }
+// Writes a time that counts in the line's parts.
+pub fn show(line: Line, time: Fraction) -> Text { times.show(time.divided_by(line.parts)) }
 
-pub fn ranges(line: Line, permitted: [Range]) -> Text {
-  var text = "Permitted intervals:\n"
+// The table and the blank line after it, or nothing if the recipe has no window.
+pub fn chosen_soaks(recipe: Recipe, line: Line) -> Text {
+  if not recipe.has_windows { return "" }
+  var rows: List<List<Text>> = [["Soak", "Tank", "Least", "Most", "Chosen"]]
+  for index, most in recipe.most {
+    soak = line.soak(index)
+    rows.push([
+      "{index + 1}",
+      line.stations[soak.tank],
+      times.show_ticks(recipe.line.soak(index).length()),
+      times.show_ticks(most),
+      show(line, whole(soak.length())),
+    ])
+  }
+
+  "Chosen soaks:\n{in_columns(rows)}\n"
+}
+
+fn in_columns(rows: [List<Text>]) -> Text {
+  var text = ""
+  for row in unicode.format_table(rows, []).lines() { text.add("  {row}\n") }
+  text
+}
+
+pub fn ranges(line: Line, permitted: [Range], has_windows: Bool) -> Text {
+  var text = if has_windows {
+    "Permitted intervals with these soaks:\n"
+  } else {
+    "Permitted intervals:\n"
+  }
+
   for range in permitted { text.add("  {range_text(line, range)}\n") }
   text
 }
@@ -36,16 +67,15 @@ pub fn hoist_cycle(line: Line, interval: Fraction, steps: [Step]) -> Text {
     rows.push([show(line, step.start), show(line, step.end), basket, action])
   }
 
-  var text = "The hoist repeats this every {show(line, interval)}. Basket n enters at 0, and n-1 a cycle before.\n"
-  for row in unicode.format_table(rows, []).lines() { text.add("  {row}\n") }
-  text
+  "The hoist repeats this every {show(line, interval)}. Basket n enters at 0, and n-1 a cycle before.\n"
+    + in_columns(rows)
 }
 
 fn basket_name(age: Size) -> Text {
   if age == 0 { "n" } else { "n-{age}" }
 }
 
-pub fn rejection(line: Line, interval: Fraction, clash: Clash) -> Text {
+pub fn rejection(line: Line, interval: Fraction, clash: Clash, has_windows: Bool) -> Text {
   proved require clash.happens(line, interval)
 
   lag = interval.times(clash.cycles)
@@ -62,8 +92,14 @@ pub fn rejection(line: Line, interval: Fraction, clash: Clash) -> Text {
     )
   }
 
+  no_choice = if has_windows {
+    "\nNo choice of soaks permits it. With every soak at its least:"
+  } else {
+    ""
+  }
+
   """
-    An interval of {show(line, interval)} is forbidden.
+    An interval of {show(line, interval)} is forbidden.{no_choice}
     Baskets 1 and {clash.cycles + 1} enter {clash.cycles.with_noun("cycle", "cycles")} apart, at 0 and {show(line, lag)}.
       Basket 1: {first}
       Basket {clash.cycles + 1}: {second}

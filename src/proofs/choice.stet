@@ -87,3 +87,27 @@ proof fn cycle_is_a_tick_or_more(recipe: Recipe, line: Line, ticks: Rational) {
   prove line.moves[0].end - line.moves[0].start >= line.parts
   prove not lag.is_below(fraction.exactly(line.parts))
 }
+
+proof fn works_in_ticks(recipe: Recipe, choice: Choice, ticks: Rational) {
+  require recipe.allows(choice.line), choice.interval.numerator > 0
+  require is_safe(choice.line, choice.interval.exact())
+  require not ticks.is_below(choice.ticks()), not choice.ticks().is_below(ticks)
+  claim is_workable(recipe, choice.line, ticks)
+
+  (given, scaled) = (choice.interval.exact(), ticks.times(choice.line.parts))
+  prove given.numerator * scaled.denominator == scaled.numerator * given.denominator
+  prove ticks.numerator > 0
+  prove every cycles: Int {
+    if cycles >= 1 { safety.is_safe_lag(choice.line, scaled.times(cycles)) }
+  } by {
+    safe_at(choice.line, given, cycles)
+    equal_lag_is_safe(choice.line, given.times(cycles), scaled.times(cycles))
+  }
+}
+
+proof fn equal_lag_is_safe(line: Line, a: Rational, b: Rational) {
+  require safety.is_safe_lag(line, a), a.numerator * b.denominator == b.numerator * a.denominator
+  claim safety.is_safe_lag(line, b)
+
+  prove not a.is_below(b) and not b.is_below(a)
+}
