@@ -765,3 +765,52 @@ test "twelve tanks get soaks in thirds" with scenarios {
     }
   })
 }
+
+test "windows with no room give the answers of fixed soaks" (file: SampleFile) with scenarios {
+  meant = file.line()
+  if meant.soak_count() == 0 { return }
+  rows: List<Text> = file.text().lines().map(row => {
+    if row.words().list() is ["soak", _, time] { "{row} to {time}" } else { "{row}" }
+  })
+
+  fixed = model.solution(meant, intervals.permitted(meant))
+  with_tool(() => {
+    printed = run_command("", input: rows.join("\n")).stdout
+    expect printed.starts_with("Chosen soaks:\n")
+    expect printed.cut_text("\n\n").1 == fixed.replace("intervals:", "intervals with these soaks:")
+  })
+}
+
+test "a soak is chosen as finely as the interval is written" with scenarios {
+  part = each("1/9223372036854775807", "9223372036854775806/9223372036854775807")
+  with_tool(() => {
+    printed = run_command("windows -i '104 {part}'").stdout
+    expect printed.starts_with("An interval of 104 {part} is permitted.\n")
+    expect printed.contains("  3     Rinse     45     60    46 {part}\n")
+    expect run_command("windows -i {part}").exit_code == 1
+  })
+}
+
+test "the widest window and the finest fraction don't overflow" with scenarios {
+  input = """
+    load A
+    move 0.000001
+    soak T 0 to 499999999
+    move 0.000001
+    soak U 500000000 to 500000000.999997
+    move 0.000001
+    unload B
+    empty A T U B
+    A 0 0 0 0
+    T 1000000000 0 0 0
+    U 1000000000 1000000000 0 0
+    B 1000000000 1000000000 1000000000 0
+    """
+  part = "9223372036854775806/9223372036854775807"
+  with_tool(() => {
+    expect run_command("", input: input).stdout.contains("Shortest cycle: 1500000000.000003\n")
+    expect run_command("-i 1/9223372036854775807", input: input).exit_code == 1
+    expect run_command("-i '1499999999 {part}'", input: input).exit_code == 1
+    expect run_command("-i '9999999999 {part}'", input: input).exit_code == 0
+  })
+}
