@@ -2,7 +2,8 @@
 
 One hoist carries every basket along a line of dipping tanks, and each soak has a fixed length.
 `hoist` finds the intervals at which baskets can enter, the shortest of them, and the moves that the
-hoist then repeats. Its answers are exact, even when they're fractions.
+hoist then repeats. Its answers are exact, even when they're fractions. If a recipe gives its soaks
+a least and a most, `hoist` chooses their lengths too.
 
 Build it with `stet release -o out/hoist`.
 
@@ -84,6 +85,35 @@ The hoist would have to carry both at once.
 The exit code is 0 for an answer, 1 for a forbidden interval, 2 for bad input and 3 if the output
 couldn't be written. A pipe that closes early, as with `| head`, gives 141.
 
+## Let it choose the soaks
+
+A soak may be a window, such as `soak Rinse 45 to 60`, which includes both ends. Windows and fixed
+soaks may be mixed, and the limit on the whole route counts each soak at its most.
+
+Each soak gets one exact length, the same for every basket. `hoist` takes the choice with the shortest
+cycle, then the least total soak time, then the shortest soak 1, and so on. Two windows bring the
+cycle of examples/rinse.txt down from 89 to 74:
+
+```
+$ out/hoist examples/windows.txt
+Chosen soaks:
+  Soak  Tank      Least  Most  Chosen
+  1     Degrease  30     40    30
+  2     Etch      20     20    20
+  3     Rinse     45     60    50
+
+Permitted intervals with these soaks:
+  exactly 74
+  94 to 108
+  132 or more
+
+Shortest cycle: 74
+```
+
+The timetable follows. The ranges are for those soaks only, so `--interval` chooses afresh for the
+interval that it's given. If no choice permits it, which can happen above the shortest cycle too, it
+exits with 1 and shows a clash of the line with every soak at its least.
+
 ## What's proved
 
 An interval is *safe* if no two baskets are ever in a tank together, and for any two of their moves,
@@ -110,10 +140,23 @@ words to the answer. Printing that answer is only tested.
   It has each move once, at exactly the time that its basket's soaks require, and each empty trip
   takes the table's time for its direction. Each row starts when and where the one before it ends.
   Together they last one interval, and leave the hoist where it began.
+- **Windows.** Each has exactly the least and the most that its file gives.
+- **No better choice.** No soaks within the windows are safe at a shorter cycle than the one given,
+  and `--interval` rejects an interval just when no such soaks are safe at it. At the same cycle, no
+  safe choice starts its last move sooner or, if that ties, its second move, and so on, which is the
+  tie-break above. This covers every choice whose soaks, in millionths, have a common denominator
+  below 2^63.
+- **One set of soaks.** The table of chosen soaks, the ranges and the timetable are made from the
+  same line, which differs from the file's only in its soaks.
 - **Writing a time** gives a number with exactly that value (src/notation.stet).
+
+That the chosen soaks are within their windows, and safe at the interval that they were chosen for,
+is checked on every run. It's proved that nothing is printed for soaks that fail the check.
 
 ## What's only tested
 
+- That the search ends, and that its soaks pass the check above. On generated lines, its choice is
+  compared with trying every choice in turn.
 - Splitting the file into words, handing what was read to the solver, and the exit code.
 - Printing: the wording, the layout, and that every value appears in its right place. This includes
   working out when a rejection's two baskets enter, and when their moves or soaks start and end.
@@ -127,5 +170,7 @@ words to the answer. Printing that answer is only tested.
 - That "safe" asks no more than it should. The ranges and verdicts are compared with a simulation of
   the hoist and tanks on generated lines.
 
-A line of 1,000 tanks takes about a second. A hoist that's nearly instant takes longer, because it
-leaves so many ranges: 400 such tanks gave 5 million, in 20 seconds and 700 MB.
+## How long it takes
+
+With fixed soaks, a line of 1,000 tanks takes about a second. A hoist that's nearly instant takes
+longer, because it leaves so many ranges: 400 such tanks gave 5 million, in 20 seconds and 700 MB.
