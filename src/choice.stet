@@ -101,7 +101,6 @@ fn best_between(recipe: Recipe, shortest: Fraction, longest: Fraction) -> Choice
     }
   } by {
     same_interval(other, ticks)
-    prove is_candidate(timing_of(other, ticks), problem_for(recipe), shortest, longest)
   }
 
   found = try search.best(problem_for(recipe), shortest, longest)
@@ -196,13 +195,6 @@ fn turnaround_gap(recipe: Recipe, soak: Size) -> Gap {
   claim is_needed(result, recipe)
 
   rule = tank_rule(recipe, soak, soak)
-  prove every other: Line {
-    every ticks: Rational {
-      if is_workable(recipe, other, ticks) { timing_of(other, ticks).keeps(rule.older_leads(1)) }
-    }
-  } by {
-    prove not timing_of(other, ticks).keeps(rule.newer_leads(1))
-  }
 
   rule.older_leads(1)
 }
@@ -243,9 +235,6 @@ fn hoist_rule(recipe: Recipe, older: Size, newer: Size) -> Rule {
     }
   } by {
     prove not hoist_clashes(other, older, newer, lag)
-    (a, b) = (other.moves[older], other.moves[newer])
-    prove rule.older_first.ticks * other.parts == a.end - a.start + other.empty_times[a.to][b.from]
-    prove rule.newer_first.ticks * other.parts == b.end - b.start + other.empty_times[b.to][a.from]
   }
 
   proof binding_on_every_line(rule, recipe)

@@ -100,7 +100,6 @@ pub fn Line.new(
 
   // This is the slowest part of reading a long line, so it uses the narrower numbers.
   pickups = moves.map(move => move.from)
-  prove every move in moves { pickups.has(move.from) }
   for at, before in moves {
     invariant every done in 0..at {
       every via in moves {
@@ -121,8 +120,6 @@ pub fn Line.new(
     }
   }
 
-  prove every i in 0..times.size { times[i] == empty_times[i] }
-  prove times == empty_times
   Line { stations, moves, empty_times: times }
 }
 

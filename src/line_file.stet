@@ -87,7 +87,6 @@ fn read_line(take file: Rows) -> Recipe {
   }
 
   soaks = List.filled_by(line.soak_count(), soak => legs[soak].to)
-  prove every i, row in soaks { row == (old file.all)[2 * i + 2] }
   most = soaks.map(row => row.last_time())
   prove every i, row in soaks { row.has_time(row.words.size - 1, most[i]) }
   Recipe { line, most, has_windows: soaks.any(row => row.words.size > 3) }
@@ -177,7 +176,6 @@ fn read_route(edit rows: Rows) -> List<Leg> {
   var legs = List<Leg>(), from = load, start: Ticks = 0
   var latest: Ticks = 0  // The route's limit counts each soak at its most.
   loop {
-    invariant rows.all == old rows.all and rows.taken == 2 * legs.size + 1
     invariant gives_legs(rows.all, legs) and from == rows.all[2 * legs.size]
     invariant if legs.last() is some(last) { from.has_time(2, start - last.end) }
 

@@ -37,13 +37,6 @@ pub fn Plan.settle(edit self, limit: Fraction) -> Bool {
   }
 
   loop {
-    invariant @gaps == old @gaps and @timing.starts.size == old @timing.starts.size
-    invariant @timing.interval() == (old @timing).interval()
-      or not limit.exact().is_below(@timing.exact().interval())
-    invariant every rival: Rival {
-      if (old self).admits(rival) { @admits(rival) }
-    }
-
     round = @delay_moves() else return true
     if not @lengthen_cycle(round, limit) { return false }
   }
@@ -60,9 +53,6 @@ pub fn Plan.narrowed(take self, gap: Gap, limit: Fraction) -> Plan? {
   }
 
   @gaps.insert(0, gap)  // The delays spread from it, so it goes first.
-  prove every rival: Rival {
-    if (old self).admits(rival) and rival.keeps(gap) { @admits(rival) }
-  }
 
   if @settle(limit) { self } else { none }
 }
@@ -83,20 +73,8 @@ fn Plan.delay_moves(edit self) -> Gap? {
 
   var causes = List<Size?>.filled(@timing.starts.size, none)  // the gap that last delayed each move
   loop {
-    invariant every rival: Rival {
-      if (old self).admits(rival) { @admits(rival) }
-    }
-
     var delayed: Size? = none
     for at in 0..@gaps.size {
-      invariant if delayed is none {
-        every done in 0..at { @timing.exact().keeps(@gaps[done]) }
-      }
-
-      invariant every rival: Rival {
-        if (old self).admits(rival) { @admits(rival) }
-      }
-
       gap = @gaps[at]
       if @timing.slack(gap) >= 0 { continue }
       @delay_for(at)
@@ -134,11 +112,7 @@ fn find_loop(gaps: [Gap], causes: [Size?], delayed: Size) -> Gap? {
   for _ in 0..causes.size { move = gaps[try causes[move]].from }
 
   var sum = gaps[try causes[move]]
-  while sum.from != sum.to {
-    invariant follows_from(gaps, sum)
-
-    sum = joined(gaps[try causes[sum.from]], sum)
-  }
+  while sum.from != sum.to { sum = joined(gaps[try causes[sum.from]], sum) }
 
   sum
 }
@@ -207,6 +181,7 @@ proof fn delay_is_needed(before: Rival, after: Rival, rival: Rival, gap: Gap) {
   claim is_no_later(after, rival)
 
   if not before.interval().is_below(rival.interval()) {
+    // The two cycles are equal, so the gap is as long in one timing as in the other.
     prove rival.cycle * before.parts == before.cycle * rival.parts
     prove not rival.start(gap.from).is_below(before.start(gap.from))
     prove gap.cycles * rival.cycle * before.parts == gap.cycles * before.cycle * rival.parts
@@ -224,9 +199,4 @@ proof fn loop_bounds_cycle(timing: Rival, rival: Rival, round: Gap) {
     and not rival.interval().is_below(fraction.exactly(round.ticks).divided_by(-round.cycles))
 
   prove (round.ticks * rival.parts + round.cycles * rival.cycle) * timing.parts <= 0
-  prove (round.ticks * timing.parts + round.cycles * timing.cycle) * rival.parts > 0
-
-  longer_by = rival.cycle * timing.parts - timing.cycle * rival.parts
-  prove longer_by >= 0
-  prove round.cycles * longer_by < 0
 }

@@ -51,9 +51,6 @@ pub fn best(problem: Problem, shortest: Fraction, longest: Fraction) -> Timing? 
   }
 
   var root = Plan { gaps: problem.gaps, timing: unsettled(shortest, problem.move_count) }
-  prove every rival: Rival {
-    if is_candidate(rival, problem, shortest, longest) { root.admits(rival) }
-  }
 
   if not root.settle(longest) { return none }
   var open: List<Plan> = [root], found: Timing? = none

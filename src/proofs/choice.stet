@@ -15,12 +15,6 @@ spec fn is_clear(rule: Rule, line: Line, lag: Rational) -> Bool {
       and fraction.exactly(spare(newer, line)).is_below(lag))
 }
 
-proof fn keeps_with_time_to_spare(gap: Gap, line: Line, ticks: Rational) {
-  require gap.from < line.moves.size, gap.to < line.moves.size
-  claim timing_of(line, ticks).keeps(gap)
-    == (spare(gap, line) * ticks.denominator >= gap.cycles * ticks.numerator * line.parts)
-}
-
 proof fn needed_by_every_line(gap: Gap, recipe: Recipe) {
   require gap.from < recipe.line.moves.size, gap.to < recipe.line.moves.size, gap.cycles == 0
   require every other: Line {
@@ -28,14 +22,6 @@ proof fn needed_by_every_line(gap: Gap, recipe: Recipe) {
   }
 
   claim is_needed(gap, recipe)
-
-  prove every other: Line {
-    every ticks: Rational {
-      if is_workable(recipe, other, ticks) { timing_of(other, ticks).keeps(gap) }
-    }
-  } by {
-    keeps_with_time_to_spare(gap, other, ticks)
-  }
 }
 
 proof fn binding_on_every_line(rule: Rule, recipe: Recipe) {
@@ -57,7 +43,6 @@ proof fn binding_on_every_line(rule: Rule, recipe: Recipe) {
       }
     }
   } by {
-    safe_at(other, ticks.times(other.parts), apart)
     someone_leads(rule, other, ticks, apart)
   }
 }
@@ -66,9 +51,6 @@ proof fn someone_leads(rule: Rule, line: Line, ticks: Rational, apart: Positive)
   require is_clear(rule, line, ticks.times(line.parts).times(apart))
   claim timing_of(line, ticks).keeps(rule.older_leads(apart))
     or timing_of(line, ticks).keeps(rule.newer_leads(apart))
-
-  keeps_with_time_to_spare(rule.older_leads(apart), line, ticks)
-  keeps_with_time_to_spare(rule.newer_leads(apart), line, ticks)
 }
 
 proof fn same_interval(line: Line, ticks: Rational) {
@@ -81,11 +63,8 @@ proof fn cycle_is_a_tick_or_more(recipe: Recipe, line: Line, ticks: Rational) {
   require is_workable(recipe, line, ticks)
   claim not ticks.is_below(fraction.exactly(1))
 
-  lag = ticks.times(line.parts).times(1)
   safe_at(line, ticks.times(line.parts), 1)
-  prove not hoist_clashes(line, 0, 0, lag)
   prove line.moves[0].end - line.moves[0].start >= line.parts
-  prove not lag.is_below(fraction.exactly(line.parts))
 }
 
 proof fn works_in_ticks(recipe: Recipe, choice: Choice, ticks: Rational) {
@@ -95,12 +74,9 @@ proof fn works_in_ticks(recipe: Recipe, choice: Choice, ticks: Rational) {
   claim is_workable(recipe, choice.line, ticks)
 
   (given, scaled) = (choice.interval.exact(), ticks.times(choice.line.parts))
-  prove given.numerator * scaled.denominator == scaled.numerator * given.denominator
-  prove ticks.numerator > 0
   prove every cycles: Int {
     if cycles >= 1 { safety.is_safe_lag(choice.line, scaled.times(cycles)) }
   } by {
-    safe_at(choice.line, given, cycles)
     equal_lag_is_safe(choice.line, given.times(cycles), scaled.times(cycles))
   }
 }
