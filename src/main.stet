@@ -43,21 +43,21 @@ fn read_interval(text: Str) -> Fraction {
 }
 
 fn solve(recipe: Recipe) -> Answer {
-  if not recipe.has_windows { return solution(recipe, recipe.line) }
-  solution(recipe, choice.for_shortest_cycle(recipe).line)
-}
-
-fn solution(recipe: Recipe, line: Line) -> Answer {
-  proved require if recipe.has_windows { is_quickest(recipe, line) } else { line == recipe.line }
-
   // The timetable is for the shortest cycle. `timetable.steps` itself requires that it's safe.
-  claim before timetable.steps(_, chosen) {
+  claim before timetable.steps(line, chosen) {
     every interval: Rational {
       if interval.numerator > 0 and interval.is_below(chosen.exact()) {
         not is_safe(line, interval)
       }
     }
   }
+
+  if not recipe.has_windows { return solution(recipe, recipe.line) }
+  solution(recipe, choice.for_shortest_cycle(recipe).line)
+}
+
+fn solution(recipe: Recipe, line: Line) -> Answer {
+  proved require if recipe.has_windows { is_quickest(recipe, line) } else { line == recipe.line }
 
   // The soaks, the ranges and the timetable are all those of one line.
   claim before report.chosen_soaks(_, shown) { shown == line }
