@@ -174,3 +174,22 @@ is checked on every run. It's proved that nothing is printed for soaks that fail
 
 With fixed soaks, a line of 1,000 tanks takes about a second. A hoist that's nearly instant takes
 longer, because it leaves so many ranges: 400 such tanks gave 5 million, in 20 seconds and 700 MB.
+
+Choosing soaks is a search that never settles for less than the best, so its time varies widely.
+These times are for generated lines with a window on every soak, soaks of 20 to 1,200, and hoists from
+quick to slow. Each run had one core.
+
+| Soaks | Each may | Lines | Median | 9 in 10 within | Over 3 s | Slowest |
+|-|-|-|-|-|-|-|
+| 12 | double | 1,000 | 1 ms | 12 ms | 0 | 1.5 s |
+| 20 | run 25% longer | 1,000 | 3 ms | 59 ms | 3 | 12 s |
+| 12 | run 10 times as long | 40 | 2 ms | 1.1 s | 3 | 2 stopped at 20 s |
+| 16 | double | 40 | 7 ms | 1.6 s | 2 | 2 stopped at 20 s |
+| 30 | run 25% longer | 40 | 19 ms | 4.9 s | 4 | 2 stopped at 20 s |
+| 20 | double | 40 | 8 ms | over 20 s | 8 | 5 stopped at 20 s |
+
+It gets slow beyond the first two rows, and when the hoist's moves fill nearly the whole cycle. The
+three slow lines of the second row have moves of about 20, soaks of 200 to 330 and almost no empty
+travel, so a great many orders of the moves nearly fit. On 200 lines from the first two rows,
+`--interval` took at most 0.2 s. On a very long line even one window can be slow: one line of 1,000
+tanks took 4 s, and one of 700 was stopped at 25 s.
