@@ -156,12 +156,12 @@ is checked on every run. It's proved that nothing is printed for soaks that fail
 ## What's only tested
 
 - That the search ends, and that its soaks pass the check above. On generated lines, its choice is
-  compared with trying every choice in turn.
+  compared with trying every choice on a grid.
 - Splitting the file into words, handing what was read to the solver, and the exit code.
 - Printing: the wording, the layout, and that every value appears in its right place. This includes
   working out when a rejection's two baskets enter, and when their moves or soaks start and end.
   Generated files are run through the command, and all that it prints is compared with a plain version
-  (src/model.tests).
+  (src/model.tests). The table of chosen soaks is tested on examples.
 - That a good file or interval is accepted and a malformed one isn't, and each message about bad
   input, including the times in a shortcut's.
 - That the hoist travels before it waits, and that a time is written in its shortest form.
