@@ -1,7 +1,11 @@
 # Notes
 
 ## Open questions
-None.
+- Is it right for `--step` to pass over a forbidden cycle? Its ticket says to bring the shortest cycle
+  up to a whole number of steps, but that can break rules 1 and 2. With examples/rinse.txt and
+  `--step 35` it gives 105, at which the hoist can't reach a move in time. So the command goes on to
+  the first whole number of steps that's permitted, here 140. It prints no remark about that, since
+  the ticket fixes the output.
 
 ## Rules that must always hold
 1. The hoist is never needed in two places, and always has time to travel empty between jobs.
@@ -13,6 +17,9 @@ None.
 7. Every chosen soak is within its window, and the ranges and timetable printed are for exactly the soaks printed.
 8. No choice within the windows has a shorter cycle than the one given.
 9. An interval is called forbidden only if no choice within the windows permits it.
+10. The cycle to set is exactly a whole number of steps, and is permitted. No smaller number of steps
+    is permitted by any choice within the windows.
+11. The shortest cycle printed is the same with `--step` as without it.
 
 ## Other rules
 - A basket can't be set down in a tank at the instant that another is lifted out.
@@ -37,3 +44,5 @@ None.
 - A window's two ends are written like any other time in the file, so neither can be a fraction.
 - A rejection on a line with windows shows a clash of the line with every soak at its least. Another
   choice may avoid that clash, but then has one of its own.
+- `--step` has the limits of a time in the file, so it's at most 1,000,000,000 and can't be a fraction.
+  If it's given twice, the last one counts, and the first isn't looked at.
