@@ -41,6 +41,19 @@ pub fn Fraction.ceiling(self) -> i128 {
   (@numerator - 1).floor_div(@denominator) + 1
 }
 
+// The least whole number of steps that's no shorter.
+pub fn Fraction.round_up(self, step: i128) -> i128 {
+  require step > 0
+  claim exactly(result).is_in_steps(step) and not exactly(result).is_below(@exact())
+  claim every other: Rational {
+    if other.is_in_steps(step) and not other.is_below(@exact()) {
+      not other.is_below(exactly(result))
+    }
+  }
+
+  ((@ceiling() - 1).floor_div(step) + 1) * step
+}
+
 // A fraction of any size, so that a claim can cover every interval.
 pub spec data Rational { numerator: Int, denominator: Int } where denominator > 0
 
@@ -70,6 +83,13 @@ pub spec fn Rational.divided_by(self, divisor: Int) -> Rational {
   Rational { numerator: @numerator, denominator: @denominator * divisor }
 }
 
+// It's exactly a whole number of steps.
+pub spec fn Rational.is_in_steps(self, step: Int) -> Bool {
+  opaque
+
+  step > 0 and @numerator % (@denominator * step) == 0
+}
+
 // With these lemmas, a proof can treat `is_below` as an order, and needn't multiply anything out.
 pub proof fn below_is_one_way(a: Rational, b: Rational) {
   about a.is_below(b)
@@ -97,3 +117,7 @@ pub proof fn dividing_undoes_multiplying(a: Rational, b: Rational, factor: Int) 
 expect Fraction { numerator: 100, denominator: 3 }.is_below(whole(34))
 expect not Fraction { numerator: 100, denominator: 3 }.times(3).is_below(whole(100))
 expect not whole(100).is_below(Fraction { numerator: 100, denominator: 3 }.times(3))
+expect Fraction { numerator: 100, denominator: 3 }.round_up(1) == 34
+expect Fraction { numerator: 91, denominator: 3 }.round_up(5) == 35
+expect Fraction { numerator: 90, denominator: 3 }.round_up(5) == 30
+expect whole(89).round_up(200) == 200

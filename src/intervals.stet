@@ -54,6 +54,27 @@ pub fn permitted(line: Line) -> List<Range> {
   gaps_after(forbidden_intervals(line))
 }
 
+// Returns the shortest interval in the ranges that's a whole number of steps. Rounding up the
+// shortest cycle isn't enough, since that may land between two ranges.
+pub fn first_in_steps(ranges: [Range], step: i128) -> i128 {
+  require step > 0
+  proved require are_rising(ranges)
+  claim exactly(result).is_in_steps(step) and any range in ranges { range.has(exactly(result)) }
+  claim every time: Rational {
+    if time.is_in_steps(step) and any range in ranges { range.has(time) } {
+      not time.is_below(exactly(result))
+    }
+  }
+
+  for range in ranges {
+    rounded = range.from.round_up(step)
+    if range.to is some(to) and to.is_below(whole(rounded)) { continue }
+    return rounded
+  }
+
+  panic("the last range has no end")
+}
+
 fn gaps_after(forbidden: Spans) -> List<Range> {
   proved require forbidden.has(exactly(0))
   claim are_rising(result)

@@ -41,3 +41,15 @@ test "the ranges rise without touching, and only the last has no end" (sample: S
     expect not end.is_below(ranges[i - 1].from) and end.is_below(ranges[i].from)
   }
 }
+
+type Step = Int where 1 <= it <= 60
+
+test "the first interval in steps is the first at which a simulated line runs cleanly" (
+  sample: Sample,
+  step: Step,
+) {
+  generated = sample.line()
+  var expected: i128 = step
+  while not runs_cleanly(generated, expected, 1) { expected += step }
+  expect first_in_steps(permitted(generated), step) == expected
+}
