@@ -90,6 +90,11 @@ pub spec fn Rational.is_in_steps(self, step: Int) -> Bool {
   step > 0 and @numerator % (@denominator * step) == 0
 }
 
+// With no step, any time will do.
+pub spec fn Rational.suits(self, step: Positive?) -> Bool {
+  if step is some(ticks) { @is_in_steps(ticks) }
+}
+
 // With these lemmas, a proof can treat `is_below` as an order, and needn't multiply anything out.
 pub proof fn below_is_one_way(a: Rational, b: Rational) {
   about a.is_below(b)

@@ -3,10 +3,11 @@
 //
 // Moves are delayed until every gap is kept, as in Bellman and Ford's method. If the delays go
 // round in a loop, the gaps on it add up to a bound on the cycle alone, which then has to grow.
-import ./fraction { Fraction }
+import ./fraction { Fraction, Positive, whole }
 import ./timing { Gap, Rival, Timing }
 
-pub data Plan { gaps: List<Gap>, timing: Timing }
+// If there's a step, the cycle only grows to whole numbers of that many ticks.
+pub data Plan { gaps: List<Gap>, timing: Timing, step: Positive? = none }
 
 // The rival's cycle is no shorter, and if it's no longer either, none of its moves starts sooner.
 pub spec fn is_no_later(timing: Rival, rival: Rival) -> Bool {
@@ -21,7 +22,7 @@ pub spec fn is_no_later(timing: Rival, rival: Rival) -> Bool {
 pub spec fn Plan.admits(self, rival: Rival) -> Bool {
   opaque
 
-  rival.keeps_all(@gaps) and is_no_later(@timing.exact(), rival)
+  rival.keeps_all(@gaps) and rival.interval().suits(@step) and is_no_later(@timing.exact(), rival)
 }
 
 // Makes the timing later until it keeps every gap. Returns false if no cycle up to `limit` will do.
@@ -151,7 +152,8 @@ fn Plan.lengthen_cycle(edit self, round: Gap, limit: Fraction) -> Bool {
 
   if @timing.slack(round) >= 0 { panic("a loop of delays has to break its own gap") }
   if round.cycles >= 0 { return false }
-  cycle = Fraction { numerator: round.ticks, denominator: -round.cycles }
+  least = Fraction { numerator: round.ticks, denominator: -round.cycles }
+  cycle = if @step is some(step) { whole(least.round_up(step)) } else { least }
   if limit.is_below(cycle) { return false }
   @timing = unsettled(cycle, @timing.starts.size)
   true

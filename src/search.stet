@@ -21,11 +21,13 @@ pub spec fn Rule.is_obeyed_by(self, rival: Rival) -> Bool {
   }
 }
 
-pub data Problem { move_count: Size, gaps: List<Gap>, rules: List<Rule> }
+// If there's a step, the cycle has to be a whole number of that many ticks.
+pub data Problem { move_count: Size, gaps: List<Gap>, rules: List<Rule>, step: Positive? = none }
 
 pub spec fn Problem.is_solved_by(self, rival: Rival) -> Bool {
   rival.starts.size == @move_count
     and every start in rival.starts { start >= 0 }
+    and rival.interval().suits(@step)
     and rival.keeps_all(@gaps)
     and every rule in @rules { rule.is_obeyed_by(rival) }
 }
@@ -43,14 +45,15 @@ pub spec fn is_candidate(
     and not longest.exact().is_below(rival.interval())
 }
 
-// Looks at every cycle from `shortest` to `longest`. The claim says that it misses nothing better,
-// and it's for the caller to check what it finds.
+// Looks at every cycle from `shortest`, which has to suit the step, to `longest`. The claim says
+// that it misses nothing better, and it's for the caller to check what it finds.
 pub fn best(problem: Problem, shortest: Fraction, longest: Fraction) -> Timing? {
   claim every rival: Rival {
     if is_candidate(rival, problem, shortest, longest) { is_matched(rival, result) }
   }
 
-  var root = Plan { gaps: problem.gaps, timing: unsettled(shortest, problem.move_count) }
+  start = unsettled(shortest, problem.move_count)
+  var root = Plan { gaps: problem.gaps, timing: start, step: problem.step }
 
   if not root.settle(longest) { return none }
   var open: List<Plan> = [root], found: Timing? = none

@@ -35,3 +35,9 @@ test "a tie goes to the sooner last move, and then to the sooner second move" {
   expect best(three_moves(15, 45), whole(35), whole(35))
     == Timing { parts: 1, cycle: 35, starts: [0, 20, 45] }
 }
+
+test "with a step, the cycle is the first whole number of them that breaks no rule" {
+  problem = Problem { ..three_moves(15, 19), step: 7 }
+  expect best(problem, whole(7), whole(100)) == Timing { parts: 1, cycle: 42, starts: [0, 15, 30] }
+  expect best(problem, whole(7), whole(41)) is none
+}
