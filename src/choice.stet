@@ -58,6 +58,16 @@ pub fn for_shortest_cycle(recipe: Recipe) -> Choice {
   best_between(recipe, whole(1), at_least_soaks) else panic("the search missed the least soaks")
 }
 
+// Chooses for the shortest cycle that's a whole number of steps, given the choice for the shortest
+// of all. It's one search, and doesn't try each step in turn.
+pub fn for_step(recipe: Recipe, quickest: Choice, step: Positive) -> Choice {
+  parts = quickest.line.parts
+  rounded = quickest.interval.divided_by(parts).round_up(step)
+  at_same_soaks = intervals.first_in_steps(intervals.permitted(quickest.line), i128(step) * parts)
+  best_between(recipe, whole(rounded), whole(at_same_soaks / parts), step)
+    else panic("the search missed the quickest soaks")
+}
+
 pub fn for_interval(recipe: Recipe, ticks: Fraction) -> Choice? {
   claim if result is some(choice) {
     recipe.allows(choice.line)
@@ -78,18 +88,26 @@ pub spec fn is_between(ticks: Rational, shortest: Fraction, longest: Fraction) -
   not ticks.is_below(shortest.exact()) and not longest.exact().is_below(ticks)
 }
 
-fn best_between(recipe: Recipe, shortest: Fraction, longest: Fraction) -> Choice? {
+fn best_between(
+  recipe: Recipe,
+  shortest: Fraction,
+  longest: Fraction,
+  step: Positive? = none,
+) -> Choice? {
   claim if result is some(choice) {
     recipe.allows(choice.line)
       and choice.interval.numerator > 0
       and is_safe(choice.line, choice.interval.exact())
       and is_between(choice.ticks(), shortest, longest)
+      and choice.ticks().suits(step)
   }
 
   // No other choice has a shorter cycle, or wins the tie.
   claim every other: Line {
     every ticks: Rational {
-      if is_workable(recipe, other, ticks) and is_between(ticks, shortest, longest) {
+      if is_workable(recipe, other, ticks)
+          and is_between(ticks, shortest, longest)
+          and ticks.suits(step) {
         result is some(choice)
           and not ticks.is_below(choice.ticks())
           and not timing_of(other, ticks).beats(Rival {
@@ -103,12 +121,16 @@ fn best_between(recipe: Recipe, shortest: Fraction, longest: Fraction) -> Choice
     same_interval(other, ticks)
   }
 
-  found = try search.best(problem_for(recipe), shortest, longest)
+  found = try search.best(problem_for(recipe, step), shortest, longest)
   line = recipe.line.retimed(found.starts, found.parts)
   prove line.moves.map(move => move.start) == found.starts
 
   // What the search finds is checked here, so it only has to prove that it misses nothing.
   if not found.has_cycle_between(shortest, longest) { panic("the chosen cycle is out of range") }
+  if step is some(ticks) and found.cycle % (i128(ticks) * found.parts) != 0 {
+    panic("the chosen cycle isn't a whole number of steps")
+  }
+
   if not is_within_windows(recipe, line) { panic("a chosen soak is outside its window") }
   if clash.find(line, whole(found.cycle)) is not none { panic("the chosen soaks clash") }
   Choice { line, interval: whole(found.cycle) }
@@ -125,14 +147,21 @@ fn is_within_windows(recipe: Recipe, line: Line) -> Bool {
   true
 }
 
-fn problem_for(recipe: Recipe) -> Problem {
+fn problem_for(recipe: Recipe, step: Positive?) -> Problem {
   claim every other: Line {
     every ticks: Rational {
-      if is_workable(recipe, other, ticks) { result.is_solved_by(timing_of(other, ticks)) }
+      if is_workable(recipe, other, ticks) and ticks.suits(step) {
+        result.is_solved_by(timing_of(other, ticks))
+      }
     }
   }
 
-  Problem { move_count: recipe.line.moves.size, gaps: gaps_for(recipe), rules: rules_for(recipe) }
+  Problem {
+    move_count: recipe.line.moves.size,
+    gaps: gaps_for(recipe),
+    rules: rules_for(recipe),
+    step,
+  }
 }
 
 spec fn is_needed(gap: Gap, recipe: Recipe) -> Bool {

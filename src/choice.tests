@@ -75,3 +75,17 @@ test "an interval gets the first soaks that work, of all that there are" (
   choice = for_interval(recipe, Fraction { numerator: halves, denominator: 2 })
   expect choice?.line == first_that_runs(recipe, halves, 2)
 }
+
+type Step = Int where 1 <= it <= 30
+
+test "a step gets the first cycle at which any soaks work, and the first soaks that do" (
+  generated: SampleRecipe,
+  step: Step,
+) {
+  recipe = generated.recipe()
+  choice = for_step(recipe, for_shortest_cycle(recipe), step)
+  var cycle: i128 = step
+  while first_that_runs(recipe, cycle, 1) is none { cycle += step }
+  expect choice.interval == whole(cycle) and choice.line == first_that_runs(recipe, cycle, 1)
+  expect runs_cleanly(choice.line, cycle, 1)
+}
