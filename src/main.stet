@@ -1,4 +1,4 @@
-// hoist [FILE] [--interval TIME]
+// hoist [FILE] [--interval TIME | --step TIME]
 //
 // Exits with 1 if the interval is forbidden, 2 for bad input, and 3 if the output was lost.
 import cli
@@ -6,7 +6,7 @@ import io
 import system
 import ./choice { is_between, is_quickest, is_workable }
 import ./clash
-import ./fraction { Fraction, Rational }
+import ./fraction { Fraction, Positive, Rational, whole }
 import ./intervals
 import ./line { Line }
 import ./line_file
@@ -20,9 +20,13 @@ import ./timetable
 data Options {
   file: cli.File?,  // the line's route and travel times (standard input if there's none)
   interval: Text?,  // test this interval, such as 42.5 or 100/3
+  // find the shortest cycle for a timer with this step, such as 0.1 or 5
+  step: Text?,
 }
 
-Options is cli.Cli { file as "FILE", interval as "-i --interval TIME" }
+Options is cli.Cli {
+  file as "FILE", interval as "-i --interval TIME", step as "--step TIME"
+}
 
 type BadInput { message: Text }
 
@@ -39,6 +43,13 @@ fn read_line(file: cli.File?) -> Recipe {
 fn read_interval(text: Str) -> Fraction {
   times.parse_interval(text) else fail BadInput {
     message: "--interval has to be a time such as 42.5 or 100/3, above 0 and at most {times.max_interval}",
+  }
+}
+
+fn read_step(text: Str) -> Positive {
+  if times.parse_time(text) is some(ticks) and ticks > 0 { return ticks }
+  fail BadInput {
+    message: "--step has to be a time such as 0.1 or 5, above 0 and at most {times.max_time}, with up to 6 decimal places",
   }
 }
 
@@ -70,6 +81,28 @@ fn solution(recipe: Recipe, line: Line) -> Answer {
   soaks = report.chosen_soaks(recipe, line)
   ranges = report.ranges(line, permitted, recipe.has_windows)
   Answer { text: "{soaks}{ranges}\nShortest cycle: {report.show(line, shortest)}\n\n{cycle}" }
+}
+
+fn solve_in_steps(recipe: Recipe, step: Positive) -> Answer {
+  if recipe.has_windows {
+    quickest = choice.for_shortest_cycle(recipe)
+    chosen = choice.for_step(recipe, quickest, step)
+    shortest = quickest.interval.divided_by(quickest.line.parts)
+    return setting(recipe, shortest, chosen.line, chosen.interval)
+  }
+
+  permitted = intervals.permitted(recipe.line)
+  setting(recipe, permitted[0].from, recipe.line, whole(intervals.first_in_steps(permitted, step)))
+}
+
+// `shortest` is in ticks, and `to_set` is in the line's parts.
+fn setting(recipe: Recipe, shortest: Fraction, line: Line, to_set: Fraction) -> Answer {
+  proved require is_safe(line, to_set.exact())
+
+  cycles = "Shortest cycle: {times.show(shortest)}\nCycle to set: {report.show(line, to_set)}\n"
+  soaks = report.chosen_soaks(recipe, line)
+  cycle = report.hoist_cycle(line, to_set, timetable.steps(line, to_set))
+  Answer { text: "{cycles}\n{soaks}{cycle}" }
 }
 
 fn judge(recipe: Recipe, interval: Fraction) -> Answer {
@@ -111,6 +144,15 @@ fn approval(recipe: Recipe, line: Line, interval: Fraction) -> Answer {
 }
 
 fn answer(options: Options) -> Answer {
+  if options.step is some(written) {
+    if options.interval is not none {
+      fail BadInput { message: "--step can't be used with --interval" }
+    }
+
+    step = read_step(written)
+    return solve_in_steps(read_line(options.file), step)
+  }
+
   text = options.interval else return solve(read_line(options.file))
   interval = read_interval(text)
   judge(read_line(options.file), interval)

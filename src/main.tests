@@ -648,52 +648,53 @@ test "a tie in the total goes to the shortest early soaks" with scenarios {
   })
 }
 
+const twelve_tanks = """
+  load Dock
+  move 17
+  soak T1 300 to 330
+  move 17
+  soak T2 180
+  move 17
+  soak T3 120
+  move 17
+  soak T4 45
+  move 17
+  soak T5 300 to 330
+  move 17
+  soak T6 45 to 75
+  move 17
+  soak T7 300 to 330
+  move 17
+  soak T8 120 to 240
+  move 17
+  soak T9 60
+  move 17
+  soak T10 300 to 600
+  move 17
+  soak T11 180
+  move 17
+  soak T12 120 to 150
+  move 39
+  unload Dock
+  empty Dock T1 T2 T3 T4 T5 T6 T7 T8 T9 T10 T11 T12
+  Dock 0 2 4 6 8 10 12 14 16 18 20 22 24
+  T1 2 0 2 4 6 8 10 12 14 16 18 20 22
+  T2 4 2 0 2 4 6 8 10 12 14 16 18 20
+  T3 6 4 2 0 2 4 6 8 10 12 14 16 18
+  T4 8 6 4 2 0 2 4 6 8 10 12 14 16
+  T5 10 8 6 4 2 0 2 4 6 8 10 12 14
+  T6 12 10 8 6 4 2 0 2 4 6 8 10 12
+  T7 14 12 10 8 6 4 2 0 2 4 6 8 10
+  T8 16 14 12 10 8 6 4 2 0 2 4 6 8
+  T9 18 16 14 12 10 8 6 4 2 0 2 4 6
+  T10 20 18 16 14 12 10 8 6 4 2 0 2 4
+  T11 22 20 18 16 14 12 10 8 6 4 2 0 2
+  T12 24 22 20 18 16 14 12 10 8 6 4 2 0
+  """
+
 test "twelve tanks get soaks in thirds" with scenarios {
-  input = """
-    load Dock
-    move 17
-    soak T1 300 to 330
-    move 17
-    soak T2 180
-    move 17
-    soak T3 120
-    move 17
-    soak T4 45
-    move 17
-    soak T5 300 to 330
-    move 17
-    soak T6 45 to 75
-    move 17
-    soak T7 300 to 330
-    move 17
-    soak T8 120 to 240
-    move 17
-    soak T9 60
-    move 17
-    soak T10 300 to 600
-    move 17
-    soak T11 180
-    move 17
-    soak T12 120 to 150
-    move 39
-    unload Dock
-    empty Dock T1 T2 T3 T4 T5 T6 T7 T8 T9 T10 T11 T12
-    Dock 0 2 4 6 8 10 12 14 16 18 20 22 24
-    T1 2 0 2 4 6 8 10 12 14 16 18 20 22
-    T2 4 2 0 2 4 6 8 10 12 14 16 18 20
-    T3 6 4 2 0 2 4 6 8 10 12 14 16 18
-    T4 8 6 4 2 0 2 4 6 8 10 12 14 16
-    T5 10 8 6 4 2 0 2 4 6 8 10 12 14
-    T6 12 10 8 6 4 2 0 2 4 6 8 10 12
-    T7 14 12 10 8 6 4 2 0 2 4 6 8 10
-    T8 16 14 12 10 8 6 4 2 0 2 4 6 8
-    T9 18 16 14 12 10 8 6 4 2 0 2 4 6
-    T10 20 18 16 14 12 10 8 6 4 2 0 2 4
-    T11 22 20 18 16 14 12 10 8 6 4 2 0 2
-    T12 24 22 20 18 16 14 12 10 8 6 4 2 0
-    """
   with_tool(() => {
-    expect run_command("", input: input) == CommandResult {
+    expect run_command("", input: twelve_tanks) == CommandResult {
       stdout: """
         Chosen soaks:
           Soak  Tank  Least  Most  Chosen
@@ -812,5 +813,248 @@ test "the widest window and the finest fraction don't overflow" with scenarios {
     expect run_command("-i 1/9223372036854775807", input: input).exit_code == 1
     expect run_command("-i '1499999999 {part}'", input: input).exit_code == 1
     expect run_command("-i '9999999999 {part}'", input: input).exit_code == 0
+  })
+}
+
+test "a step brings the cycle up, and the timetable is for that cycle" with scenarios {
+  with_tool(() => {
+    expect run_command("rinse --step 5") == CommandResult {
+      stdout: """
+        Shortest cycle: 89
+        Cycle to set: 90
+
+        The hoist repeats this every 90. Basket n enters at 0, and n-1 a cycle before.
+          Start  End  Basket  Hoist
+          0      6    n       move 1 (In to Degrease)
+          6      10           empty (Degrease to Rinse)
+          10     23           wait at Rinse
+          23     29   n-1     move 4 (Rinse to Out)
+          29     35           empty (Out to Degrease)
+          35     36           wait at Degrease
+          36     42   n       move 2 (Degrease to Etch)
+          42     62           wait at Etch
+          62     68   n       move 3 (Etch to Rinse)
+          68     74           empty (Rinse to In)
+          74     90           wait at In
+
+        """,
+    }
+  })
+}
+
+test "a cycle that's a whole number of steps stays as it is" with scenarios {
+  with_tool(() => {
+    expect run_command("rinse --step 0.5") == CommandResult {
+      stdout: """
+        Shortest cycle: 89
+        Cycle to set: 89
+
+        The hoist repeats this every 89. Basket n enters at 0, and n-1 a cycle before.
+          Start  End  Basket  Hoist
+          0      6    n       move 1 (In to Degrease)
+          6      10           empty (Degrease to Rinse)
+          10     24           wait at Rinse
+          24     30   n-1     move 4 (Rinse to Out)
+          30     36           empty (Out to Degrease)
+          36     42   n       move 2 (Degrease to Etch)
+          42     62           wait at Etch
+          62     68   n       move 3 (Etch to Rinse)
+          68     74           empty (Rinse to In)
+          74     89           wait at In
+
+        """,
+    }
+  })
+}
+
+test "a cycle in thirds is brought up to a tenth" with scenarios {
+  input = """
+    load In
+    move 3
+    soak Clean 35
+    move 3
+    soak Rinse 40
+    move 3
+    soak Etch 50
+    move 3
+    soak Seal 40
+    move 3
+    unload Out
+    empty In Clean Rinse Etch Seal Out
+    In 0 1 2 3 4 5
+    Clean 1 0 1 2 3 4
+    Rinse 2 1 0 1 2 3
+    Etch 3 2 1 0 1 2
+    Seal 4 3 2 1 0 1
+    Out 5 4 3 2 1 0
+    """
+  with_tool(() => {
+    expect run_command("--step 0.1", input: input) == CommandResult {
+      stdout: """
+        Shortest cycle: 61 2/3
+        Cycle to set: 61.7
+
+        The hoist repeats this every 61.7. Basket n enters at 0, and n-1 a cycle before.
+          Start  End   Basket  Hoist
+          0      3     n       move 1 (In to Clean)
+          3      5             empty (Clean to Etch)
+          5      10.6          wait at Etch
+          10.6   13.6  n-2     move 4 (Etch to Seal)
+          13.6   15.6          empty (Seal to Rinse)
+          15.6   19.3          wait at Rinse
+          19.3   22.3  n-1     move 3 (Rinse to Etch)
+          22.3   24.3          empty (Etch to Clean)
+          24.3   38            wait at Clean
+          38     41    n       move 2 (Clean to Rinse)
+          41     43            empty (Rinse to Seal)
+          43     53.6          wait at Seal
+          53.6   56.6  n-2     move 5 (Seal to Out)
+          56.6   61.6          empty (Out to In)
+          61.6   61.7          wait at In
+
+        """,
+    }
+  })
+}
+
+test "a step may be longer than the cycle" with scenarios {
+  with_tool(() => {
+    expect run_command("rinse --step 200") == CommandResult {
+      stdout: """
+        Shortest cycle: 89
+        Cycle to set: 200
+
+        The hoist repeats this every 200. Basket n enters at 0, and n-1 a cycle before.
+          Start  End  Basket  Hoist
+          0      6    n       move 1 (In to Degrease)
+          6      36           wait at Degrease
+          36     42   n       move 2 (Degrease to Etch)
+          42     62           wait at Etch
+          62     68   n       move 3 (Etch to Rinse)
+          68     113          wait at Rinse
+          113    119  n       move 4 (Rinse to Out)
+          119    127          empty (Out to In)
+          127    200          wait at In
+
+        """,
+    }
+  })
+}
+
+test "the soaks are chosen for the cycle to set" with scenarios {
+  with_tool(() => {
+    expect run_command("windows --step 5") == CommandResult {
+      stdout: """
+        Shortest cycle: 74
+        Cycle to set: 75
+
+        Chosen soaks:
+          Soak  Tank      Least  Most  Chosen
+          1     Degrease  30     40    30
+          2     Etch      20     20    20
+          3     Rinse     45     60    51
+
+        The hoist repeats this every 75. Basket n enters at 0, and n-1 a cycle before.
+          Start  End  Basket  Hoist
+          0      6    n       move 1 (In to Degrease)
+          6      36           wait at Degrease
+          36     42   n       move 2 (Degrease to Etch)
+          42     44           empty (Etch to Rinse)
+          44     50   n-1     move 4 (Rinse to Out)
+          50     54           empty (Out to Etch)
+          54     62           wait at Etch
+          62     68   n       move 3 (Etch to Rinse)
+          68     74           empty (Rinse to In)
+          74     75           wait at In
+
+        """,
+    }
+  })
+}
+
+test "twelve tanks get soaks for a cycle in whole seconds" with scenarios {
+  with_tool(() => {
+    expect run_command("--step 1", input: twelve_tanks) == CommandResult {
+      stdout: """
+        Shortest cycle: 491 2/3
+        Cycle to set: 492
+
+        Chosen soaks:
+          Soak  Tank  Least  Most  Chosen
+          1     T1    300    330   300
+          2     T2    180    180   180
+          3     T3    120    120   120
+          4     T4    45     45    45
+          5     T5    300    330   300
+          6     T6    45     75    69
+          7     T7    300    330   309
+          8     T8    120    240   126
+          9     T9    60     60    60
+          10    T10   300    600   360
+          11    T11   180    180   180
+          12    T12   120    150   120
+
+        The hoist repeats this every 492. Basket n enters at 0, and n-1 a cycle before.
+          Start  End  Basket  Hoist
+          0      17   n       move 1 (Dock to T1)
+          17     19           empty (T1 to T2)
+          19     22           wait at T2
+          22     39   n-1     move 3 (T2 to T3)
+          39     43           empty (T3 to T5)
+          43     46           wait at T5
+          46     63   n-2     move 6 (T5 to T6)
+          63     71           empty (T6 to T10)
+          71     88   n-4     move 11 (T10 to T11)
+          88     94           empty (T11 to T8)
+          94     109          wait at T8
+          109    126  n-3     move 9 (T8 to T9)
+          126    132          empty (T9 to T6)
+          132    149  n-2     move 7 (T6 to T7)
+          149    157          empty (T7 to T3)
+          157    159          wait at T3
+          159    176  n-1     move 4 (T3 to T4)
+          176    186          empty (T4 to T9)
+          186    203  n-3     move 10 (T9 to T10)
+          203    215          empty (T10 to T4)
+          215    221          wait at T4
+          221    238  n-1     move 5 (T4 to T5)
+          238    250          empty (T5 to T11)
+          250    268          wait at T11
+          268    285  n-4     move 12 (T11 to T12)
+          285    307          empty (T12 to T1)
+          307    317          wait at T1
+          317    334  n       move 2 (T1 to T2)
+          334    354          empty (T2 to T12)
+          354    405          wait at T12
+          405    444  n-4     move 13 (T12 to Dock)
+          444    458          empty (Dock to T7)
+          458    475  n-2     move 8 (T7 to T8)
+          475    491          empty (T8 to Dock)
+          491    492          wait at Dock
+
+        """,
+    }
+  })
+}
+
+test "a step that's 0 or malformed is bad input" with scenarios {
+  step = each("0", "0.000000", "", "-5", "five", "1/3", "1 1/2", "0.0000001", "1000000000.000001")
+  with_tool(() => {
+    expect run_command("rinse --step '{step}'") == refused(
+      "--step has to be a time such as 0.1 or 5, above 0 and at most 1000000000, with up to 6 decimal places"
+    )
+  })
+}
+
+test "a step can't go with an interval, even a bad one" with scenarios {
+  options = each("--step 5 --interval 90", "-i 90 --step 5", "-i 0 --step 5")
+  with_tool(() => {
+    expect run_command("rinse {options}") == refused("--step can't be used with --interval")
+  })
+}
+
+test "the last step counts" with scenarios {
+  with_tool(() => {
+    expect run_command("rinse --step {each("200", "0")} --step 5") == run_command("rinse --step 5")
   })
 }

@@ -42,6 +42,10 @@ expect_text err "isn't UTF-8"
 
 expect_exit 0 "$PROGRAM" --help
 expect_text out usage
+expect_text out '--step TIME'
+
+expect_exit 2 "$PROGRAM" line --step
+expect_text err --step
 
 # A timetable that was cut short mustn't look like an answer.
 if [ -w /dev/full ]; then
