@@ -792,21 +792,23 @@ test "a soak is chosen as finely as the interval is written" with scenarios {
   })
 }
 
+const widest_window = """
+  load A
+  move 0.000001
+  soak T 0 to 499999999
+  move 0.000001
+  soak U 500000000 to 500000000.999997
+  move 0.000001
+  unload B
+  empty A T U B
+  A 0 0 0 0
+  T 1000000000 0 0 0
+  U 1000000000 1000000000 0 0
+  B 1000000000 1000000000 1000000000 0
+  """
+
 test "the widest window and the finest fraction don't overflow" with scenarios {
-  input = """
-    load A
-    move 0.000001
-    soak T 0 to 499999999
-    move 0.000001
-    soak U 500000000 to 500000000.999997
-    move 0.000001
-    unload B
-    empty A T U B
-    A 0 0 0 0
-    T 1000000000 0 0 0
-    U 1000000000 1000000000 0 0
-    B 1000000000 1000000000 1000000000 0
-    """
+  input = widest_window
   part = "9223372036854775806/9223372036854775807"
   with_tool(() => {
     expect run_command("", input: input).stdout.contains("Shortest cycle: 1500000000.000003\n")
@@ -1056,5 +1058,61 @@ test "a step can't go with an interval, even a bad one" with scenarios {
 test "the last step counts" with scenarios {
   with_tool(() => {
     expect run_command("rinse --step {each("200", "0")} --step 5") == run_command("rinse --step 5")
+  })
+}
+
+// Expects these two cycles, and then the soaks and timetable that `--interval` gives for the
+// second.
+fn expect_setting(input: Str, step: Str, shortest: Str, to_set: Str) {
+  verdict = run_command("-i {to_set}", input: input).stdout
+  rest =
+    verdict.strip_prefix("An interval of {to_set} is permitted.\n") else panic("it's forbidden")
+  expect run_command("--step {step}", input: input)
+    == CommandResult { stdout: "Shortest cycle: {shortest}\nCycle to set: {to_set}\n{rest}" }
+}
+
+test "a forbidden number of steps is passed over" with scenarios {
+  with_tool(() => {
+    expect_setting(rinse.utf8_lossy(), "103", "89", "103")
+    expect_setting(rinse.utf8_lossy(), "103.000001", "89", "206.000002")
+    expect_setting(rinse.utf8_lossy(), "35", "89", "140")
+    expect_setting(shared_rinse.utf8_lossy(), "2", "102 2/3", "112")
+    expect_setting(shared_rinse.utf8_lossy(), "5", "102 2/3", "200")
+  })
+}
+
+test "with windows, a number of steps is passed over only if no soaks permit it" with scenarios {
+  with_tool(() => {
+    expect_setting(windows.utf8_lossy(), "17", "74", "102")   // No soaks permit 85.
+    expect_setting(windows.utf8_lossy(), "22.5", "74", "90")  // Those for 74 don't permit 90.
+    expect_setting(windows.utf8_lossy(), "35", "74", "105")   // The least soaks don't permit 105.
+  })
+}
+
+test "the finest and the longest steps work, even with the longest times" with scenarios {
+  with_tool(() => {
+    expect_setting(twelve_tanks, "0.000001", "491 2/3", "491.666667")
+    expect_setting(twelve_tanks, "1000000000", "491 2/3", "1000000000")
+    expect_setting(widest_window, "0.000001", "1500000000.000003", "1500000000.000003")
+    expect_setting(widest_window, "1000000000", "1500000000.000003", "2000000000")
+  })
+}
+
+type Sevenths = Int where 7 <= it <= 400
+
+test "a generated file gets the first number of steps that has no clash" (
+  file: SampleFile,
+  sevenths: Sevenths,
+) with scenarios {
+  meant = file.line()
+  step = file.scale.ticks * sevenths / 7
+  var to_set = whole(step)
+  while model.verdicts(meant, to_set)[0].contains("is forbidden") { to_set = to_set.plus(step) }
+  with_tool(() => {
+    shortest = run_command("", input: file.text()).stdout.split_text("\n\n").list()[1]
+    expect run_command("--step {model.written(step)}", input: file.text()) == CommandResult {
+      stdout: "{shortest}\nCycle to set: {model.written_fraction(to_set)}\n\n"
+        + model.timetable(meant, to_set),
+    }
   })
 }
