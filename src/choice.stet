@@ -41,6 +41,15 @@ pub spec fn is_quickest(recipe: Recipe, line: Line) -> Bool {
   }
 }
 
+// No soaks within the windows permit a shorter cycle that suits the step.
+pub spec fn is_unbeaten(recipe: Recipe, cycle: Rational, step: Positive?) -> Bool {
+  every other: Line {
+    every ticks: Rational {
+      if is_workable(recipe, other, ticks) and ticks.suits(step) { not ticks.is_below(cycle) }
+    }
+  }
+}
+
 pub fn for_shortest_cycle(recipe: Recipe) -> Choice {
   claim recipe.allows(result.line)
   claim result.interval.numerator > 0 and is_safe(result.line, result.interval.exact())
@@ -52,7 +61,9 @@ pub fn for_shortest_cycle(recipe: Recipe) -> Choice {
     cycle_is_a_tick_or_more(recipe, other, ticks)
   }
 
-  claim is_quickest(recipe, result.line) by { works_in_ticks(recipe, result, result.ticks()) }
+  claim is_workable(recipe, result.line, result.ticks()) and is_quickest(recipe, result.line) by {
+    works_in_ticks(recipe, result, result.ticks())
+  }
 
   at_least_soaks = intervals.permitted(recipe.line)[0].from
   best_between(recipe, whole(1), at_least_soaks) else panic("the search missed the least soaks")
@@ -61,6 +72,14 @@ pub fn for_shortest_cycle(recipe: Recipe) -> Choice {
 // Chooses for the shortest cycle that's a whole number of steps, given the choice for the shortest
 // of all. It's one search, and doesn't try each step in turn.
 pub fn for_step(recipe: Recipe, quickest: Choice, step: Positive) -> Choice {
+  proved require is_unbeaten(recipe, quickest.ticks(), none)
+  claim recipe.allows(result.line)
+  claim result.interval.numerator > 0 and is_safe(result.line, result.interval.exact())
+  claim result.ticks().is_in_steps(step) and is_unbeaten(recipe, result.ticks(), step)
+  claim is_workable(recipe, result.line, result.ticks()) by {
+    works_in_ticks(recipe, result, result.ticks())
+  }
+
   parts = quickest.line.parts
   rounded = quickest.interval.divided_by(parts).round_up(step)
   at_same_soaks = intervals.first_in_steps(intervals.permitted(quickest.line), i128(step) * parts)

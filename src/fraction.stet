@@ -49,9 +49,13 @@ pub fn Fraction.round_up(self, step: i128) -> i128 {
     if other.is_in_steps(step) and not other.is_below(@exact()) {
       not other.is_below(exactly(result))
     }
+  } by {
+    no_step_between(other, result / step, step)
   }
 
-  ((@ceiling() - 1).floor_div(step) + 1) * step
+  count = (@ceiling() - 1).floor_div(step) + 1
+  prove exactly((count - 1) * step).is_below(@exact())
+  count * step
 }
 
 // A fraction of any size, so that a claim can cover every interval.
@@ -117,6 +121,18 @@ pub proof fn dividing_undoes_multiplying(a: Rational, b: Rational, factor: Int) 
   require factor > 0
   claim a.divided_by(factor).is_below(b) == a.is_below(b.times(factor))
   claim b.is_below(a.divided_by(factor)) == b.times(factor).is_below(a)
+}
+
+proof fn no_step_between(time: Rational, count: Int, step: Int) {
+  require time.is_in_steps(step), exactly((count - 1) * step).is_below(time)
+  claim not time.is_below(exactly(count * step))
+
+  unit = time.denominator * step
+  steps = time.numerator / unit
+  prove time.numerator == steps * unit
+  prove (count - 1) * unit < steps * unit
+  prove count <= steps
+  mul_monotonic(count, steps, unit)
 }
 
 expect Fraction { numerator: 100, denominator: 3 }.is_below(whole(34))

@@ -58,7 +58,8 @@ pub fn permitted(line: Line) -> List<Range> {
 // shortest cycle isn't enough, since that may land between two ranges.
 pub fn first_in_steps(ranges: [Range], step: i128) -> i128 {
   require step > 0
-  proved require are_rising(ranges)
+  proved require are_rising(ranges), ranges.size > 0, ranges[0].from.numerator > 0
+  claim result > 0 by { later_ranges_start_later(ranges, 0, ranges.size) }
   claim exactly(result).is_in_steps(step) and any range in ranges { range.has(exactly(result)) }
   claim every time: Rational {
     if time.is_in_steps(step) and any range in ranges { range.has(time) } {
@@ -66,13 +67,30 @@ pub fn first_in_steps(ranges: [Range], step: i128) -> i128 {
     }
   }
 
-  for range in ranges {
+  for at, range in ranges {
+    invariant every time: Rational {
+      if time.is_in_steps(step) {
+        every done in 0..at { not ranges[done].has(time) }
+      }
+    }
+
+    proof later_ranges_start_later(ranges, at, ranges.size)
     rounded = range.from.round_up(step)
     if range.to is some(to) and to.is_below(whole(rounded)) { continue }
     return rounded
   }
 
   panic("the last range has no end")
+}
+
+proof fn later_ranges_start_later(ranges: [Range], at: Int, end: Int) {
+  require are_rising(ranges), 0 <= at < end <= ranges.size
+  decreases end
+  claim every later in at..end {
+    not ranges[later].from.exact().is_below(ranges[at].from.exact())
+  }
+
+  if at + 1 < end { later_ranges_start_later(ranges, at, end - 1) }
 }
 
 fn gaps_after(forbidden: Spans) -> List<Range> {

@@ -4,7 +4,7 @@
 import cli
 import io
 import system
-import ./choice { is_between, is_quickest, is_workable }
+import ./choice { is_between, is_quickest, is_unbeaten, is_workable }
 import ./clash
 import ./fraction { Fraction, Positive, Rational, whole }
 import ./intervals
@@ -12,7 +12,7 @@ import ./line { Line }
 import ./line_file
 import ./recipe { Recipe }
 import ./report
-import ./safety { is_safe }
+import ./safety { is_safe, permits }
 import ./times
 import ./timetable
 
@@ -53,6 +53,18 @@ fn read_step(text: Str) -> Positive {
   }
 }
 
+// It's the shortest of the cycles that suit the step, and at which the recipe can be run.
+spec fn is_shortest(recipe: Recipe, ticks: Rational, step: Positive?) -> Bool {
+  ticks.suits(step)
+    and if recipe.has_windows {
+      any line: Line { is_workable(recipe, line, ticks) } and is_unbeaten(recipe, ticks, step)
+    } else {
+      permits(recipe.line, ticks) and every other: Rational {
+        if permits(recipe.line, other) and other.suits(step) { not other.is_below(ticks) }
+      }
+    }
+}
+
 fn solve(recipe: Recipe) -> Answer {
   // The timetable is for the shortest cycle. `timetable.steps` itself requires that it's safe.
   claim before timetable.steps(line, chosen) {
@@ -61,6 +73,11 @@ fn solve(recipe: Recipe) -> Answer {
         not is_safe(line, interval)
       }
     }
+  }
+
+  // So it's the same shortest cycle that `solve_in_steps` gives.
+  claim before timetable.steps(line, chosen) {
+    is_shortest(recipe, chosen.exact().divided_by(line.parts), none)
   }
 
   if not recipe.has_windows { return solution(recipe, recipe.line) }
@@ -77,13 +94,34 @@ fn solution(recipe: Recipe, line: Line) -> Answer {
 
   permitted = intervals.permitted(line)
   shortest = permitted[0].from
+  proof shortest_of_quickest(recipe, line, shortest)
   cycle = report.hoist_cycle(line, shortest, timetable.steps(line, shortest))
   soaks = report.chosen_soaks(recipe, line)
   ranges = report.ranges(line, permitted, recipe.has_windows)
   Answer { text: "{soaks}{ranges}\nShortest cycle: {report.show(line, shortest)}\n\n{cycle}" }
 }
 
+proof fn shortest_of_quickest(recipe: Recipe, line: Line, cycle: Fraction) {
+  require if recipe.has_windows { is_quickest(recipe, line) } else { line == recipe.line }
+  require cycle.numerator > 0, is_safe(line, cycle.exact())
+  require every other: Rational {
+    if other.numerator > 0 and other.is_below(cycle.exact()) { not is_safe(line, other) }
+  }
+
+  claim is_shortest(recipe, cycle.exact().divided_by(line.parts), none)
+
+  if recipe.has_windows {
+    choice.quickest_is_unbeaten(recipe, choice.Choice { line, interval: cycle })
+  }
+}
+
 fn solve_in_steps(recipe: Recipe, step: Positive) -> Answer {
+  claim before setting(_, shortest, _, _) { is_shortest(recipe, shortest.exact(), none) }
+  claim before timetable.steps(line, to_set) {
+    is_shortest(recipe, to_set.exact().divided_by(line.parts), step)
+      and if recipe.has_windows { recipe.allows(line) } else { line == recipe.line }
+  }
+
   if recipe.has_windows {
     quickest = choice.for_shortest_cycle(recipe)
     chosen = choice.for_step(recipe, quickest, step)
@@ -92,12 +130,15 @@ fn solve_in_steps(recipe: Recipe, step: Positive) -> Answer {
   }
 
   permitted = intervals.permitted(recipe.line)
-  setting(recipe, permitted[0].from, recipe.line, whole(intervals.first_in_steps(permitted, step)))
+  to_set = whole(intervals.first_in_steps(permitted, step))
+  setting(recipe, permitted[0].from, recipe.line, to_set)
 }
 
 // `shortest` is in ticks, and `to_set` is in the line's parts.
 fn setting(recipe: Recipe, shortest: Fraction, line: Line, to_set: Fraction) -> Answer {
   proved require is_safe(line, to_set.exact())
+  claim before report.chosen_soaks(_, shown) { shown == line }
+  claim before timetable.steps(shown, interval) { shown == line and interval == to_set }
 
   cycles = "Shortest cycle: {times.show(shortest)}\nCycle to set: {report.show(line, to_set)}\n"
   soaks = report.chosen_soaks(recipe, line)

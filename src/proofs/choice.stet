@@ -81,6 +81,29 @@ proof fn works_in_ticks(recipe: Recipe, choice: Choice, ticks: Rational) {
   }
 }
 
+// The shortest cycle of the quickest soaks is the shortest of any.
+pub proof fn quickest_is_unbeaten(recipe: Recipe, choice: Choice) {
+  require is_quickest(recipe, choice.line)
+  require choice.interval.numerator > 0, is_safe(choice.line, choice.interval.exact())
+  require every other: Rational {
+    if other.numerator > 0 and other.is_below(choice.interval.exact()) {
+      not is_safe(choice.line, other)
+    }
+  }
+
+  claim is_workable(recipe, choice.line, choice.ticks())
+    and is_unbeaten(recipe, choice.ticks(), none)
+
+  prove recipe.allows(choice.line)
+
+  works_in_ticks(recipe, choice, choice.ticks())
+  prove every ticks: Rational {
+    if is_workable(recipe, choice.line, ticks) { not ticks.is_below(choice.ticks()) }
+  } by {
+    fraction.dividing_undoes_multiplying(choice.interval.exact(), ticks, choice.line.parts)
+  }
+}
+
 proof fn equal_lag_is_safe(line: Line, a: Rational, b: Rational) {
   require safety.is_safe_lag(line, a), a.numerator * b.denominator == b.numerator * a.denominator
   claim safety.is_safe_lag(line, b)
