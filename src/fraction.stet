@@ -126,13 +126,6 @@ pub proof fn dividing_undoes_multiplying(a: Rational, b: Rational, factor: Int) 
 proof fn no_step_between(time: Rational, count: Int, step: Int) {
   require time.is_in_steps(step), exactly((count - 1) * step).is_below(time)
   claim not time.is_below(exactly(count * step))
-
-  unit = time.denominator * step
-  steps = time.numerator / unit
-  prove time.numerator == steps * unit
-  prove (count - 1) * unit < steps * unit
-  prove count <= steps
-  mul_monotonic(count, steps, unit)
 }
 
 expect Fraction { numerator: 100, denominator: 3 }.is_below(whole(34))

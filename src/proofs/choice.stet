@@ -64,7 +64,6 @@ proof fn cycle_is_a_tick_or_more(recipe: Recipe, line: Line, ticks: Rational) {
   claim not ticks.is_below(fraction.exactly(1))
 
   safe_at(line, ticks.times(line.parts), 1)
-  prove line.moves[0].end - line.moves[0].start >= line.parts
 }
 
 proof fn works_in_ticks(recipe: Recipe, choice: Choice, ticks: Rational) {
@@ -94,13 +93,9 @@ pub proof fn quickest_is_unbeaten(recipe: Recipe, choice: Choice) {
   claim is_workable(recipe, choice.line, choice.ticks())
     and is_unbeaten(recipe, choice.ticks(), none)
 
-  prove recipe.allows(choice.line)
-
   works_in_ticks(recipe, choice, choice.ticks())
   prove every ticks: Rational {
     if is_workable(recipe, choice.line, ticks) { not ticks.is_below(choice.ticks()) }
-  } by {
-    fraction.dividing_undoes_multiplying(choice.interval.exact(), ticks, choice.line.parts)
   }
 }
 
