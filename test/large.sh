@@ -28,6 +28,8 @@ write_line 1000 1 10000 1
 grep -qx 'Shortest cycle: 10002' out
 [ "$(grep -c ' move ' out)" = 1001 ]
 expect_verdict 1 10001.999999
+"$PROGRAM" line --step 0.000001 > out
+grep -qx 'Cycle to set: 10002' out
 
 # A hoist this fast leaves a great many narrow ranges. Testing single intervals has to agree.
 write_line 150 0.001 1000 8999
@@ -35,3 +37,5 @@ write_line 150 0.001 1000 8999
 sed -n 's/^  \([0-9][0-9 ./]*\) to \([0-9 ./]*\)$/\1\n\2/p' out > ends
 [ "$(wc -l < ends)" -gt 100000 ]
 awk 'NR % 9973 == 1' ends | while read -r end; do expect_verdict 0 "$end"; done
+"$PROGRAM" line --step 1 > out
+expect_verdict 0 "$(sed -n 's/^Cycle to set: //p' out)"

@@ -28,6 +28,15 @@ check_line() {
   [ "$(grep -c ' move ' out)" = $(($1 + 1)) ]
   timeout 20 "$PROGRAM" line --interval "$(sed -n 's/^Shortest cycle: //p' out)" > verdict
   [ "$(sed '/^Permitted/,/^Shortest/d; /^$/d' out)" = "$(sed '1d; /^$/d' verdict)" ]
+  for step in 0.000001 0.7 5 60; do check_step "$step"; done
+}
+
+# A step leaves the shortest cycle alone, and has the soaks and timetable of the cycle to set.
+check_step() {
+  timeout 20 "$PROGRAM" line --step "$1" > setting
+  [ "$(sed -n 1p setting)" = "$(grep '^Shortest' out)" ]
+  timeout 20 "$PROGRAM" line --interval "$(sed -n 's/^Cycle to set: //p' setting)" > verdict
+  [ "$(sed 1,2d setting)" = "$(sed 1d verdict)" ]
 }
 
 check_line 12 2
