@@ -114,6 +114,25 @@ The timetable follows. The ranges are for those soaks only, so `--interval` choo
 interval that it's given. If no choice permits it, which can happen above the shortest cycle too, it
 exits with 1 and shows a clash of the line with every soak at its least.
 
+## Get a cycle that the timer can take
+
+If the controller's timer is set in steps, give one with `--step`. It's in the file's unit, is written
+like a time in the file, and is above 0. It can't be used with `--interval`.
+
+```
+$ out/hoist examples/rinse.txt --step 5
+Shortest cycle: 89
+Cycle to set: 90
+```
+
+The timetable for the cycle to set follows, and the ranges are left out. If the file has windows, the
+soaks are chosen for that cycle, and their table comes before the timetable. Soaks and the timetable's
+times stay exact, so they needn't be whole steps.
+
+The cycle to set is the shortest *permitted* one that's a whole number of steps, so it may be more
+than a step above the shortest cycle. Here `--step 35` gives 140, because 105 is forbidden. With
+windows, a cycle is passed over only if no choice of soaks permits it.
+
 ## What's proved
 
 An interval is *safe* if no two baskets are ever in a tank together, and for any two of their moves,
@@ -128,7 +147,7 @@ words to the answer. Printing that answer is only tested.
   a loaded move. When it's refused for that, the move that was found really makes the trip quicker.
 - **Ranges.** The permitted ranges hold every safe interval, and no other. They rise without
   touching, and only the last has no end.
-- **The shortest cycle** is safe, and no shorter interval is. The timetable is made for it.
+- **The shortest cycle** is safe, and no shorter interval is. With no option, the timetable is made for it.
 - **Tanks.** At a safe interval, there's no instant at which a tank holds two baskets.
 - **Rejections.** `--interval` rejects just the unsafe intervals. The two moves or soaks that it finds
   really clash, at the number of cycles that it gives. No baskets clash at fewer cycles, and if a tank
@@ -148,10 +167,14 @@ words to the answer. Printing that answer is only tested.
   below 2^63.
 - **One set of soaks.** The table of chosen soaks, the ranges and the timetable are made from the
   same line, which differs from the file's only in its soaks.
+- **The cycle to set** is exactly a whole number of steps, and is safe. No smaller number of steps is
+  safe, with any of the choices above, and the soaks have the same tie-break. The table of soaks and
+  the timetable are made for that cycle. The shortest cycle is the same as without `--step`.
 - **Writing a time** gives a number with exactly that value (src/notation.stet).
 
 That the chosen soaks are within their windows, and safe at the interval that they were chosen for,
-is checked on every run. It's proved that nothing is printed for soaks that fail the check.
+is checked on every run. So is that a cycle to set which comes with chosen soaks is a whole number of
+steps. It's proved that nothing is printed for soaks that fail the check.
 
 ## What's only tested
 
@@ -162,8 +185,8 @@ is checked on every run. It's proved that nothing is printed for soaks that fail
   working out when a rejection's two baskets enter, and when their moves or soaks start and end.
   Generated files are run through the command, and all that it prints is compared with a plain version
   (src/model.tests). The table of chosen soaks is tested on examples.
-- That a good file or interval is accepted and a malformed one isn't, and each message about bad
-  input, including the times in a shortcut's.
+- That a good file, interval or step is accepted and a malformed one isn't, and each message about
+  bad input, including the times in a shortcut's.
 - That the hoist travels before it waits, and that a time is written in its shortest form.
 - That the program finishes without an overflow. Arithmetic is checked as it runs, so an overflow
   would stop the program and not give a wrong answer.
@@ -193,3 +216,8 @@ three slow lines of the second row have moves of about 20, soaks of 200 to 330 a
 travel, so a great many orders of the moves nearly fit. On 200 lines from the first two rows,
 `--interval` took at most 0.2 s. On a very long line even one window can be slow: one line of 1,000
 tanks took 4 s, and one of 700 was stopped at 25 s.
+
+`--step` adds no time with fixed soaks. With windows it adds a second search, which doesn't try each
+step in turn, however fine they are. On 2,000 lines like those of the first two rows, steps from
+0.000001 to 500 added about a quarter or less to the total time. A line that took over half a second
+took at most 2.3 times as long, and one quicker line went from 0.12 s to 0.86 s.
