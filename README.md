@@ -137,44 +137,45 @@ windows, a cycle is passed over only if no choice of soaks permits it.
 
 An interval is *safe* if no two baskets are ever in a tank together, and for any two of their moves,
 the hoist can finish the earlier one and travel empty to the later one in time (src/safety.stet).
-The rules below hold whenever the program reaches an answer. They cover the work from the file's
-words to the answer. Printing that answer is only tested.
+The rules below hold whenever the program reaches an answer. Some of the work around them, such as
+printing that answer, is only tested, and is listed in the next section.
 
 - **Reading.** An accepted line has exactly the stations, moves, soaks and empty travel times that its
-  file gives, with each trip in the direction that the table says. An accepted `--interval` has
-  exactly its written value.
+  file gives, with each trip in the direction that the table says. Each window has exactly its
+  least and its most, and an accepted `--interval` or `--step` has exactly its written value.
 - **Shortcuts.** A line is refused if an empty trip between two moves is slower than going by way of
   a loaded move. When it's refused for that, the move that was found really makes the trip quicker.
 - **Ranges.** The permitted ranges hold every safe interval, and no other. They rise without
-  touching, and only the last has no end.
+  touching, and only the last has no end. With windows, they're for the chosen soaks alone.
 - **The shortest cycle** is safe, and no shorter interval is. With no option, the timetable is made for it.
 - **Tanks.** At a safe interval, there's no instant at which a tank holds two baskets.
-- **Rejections.** `--interval` rejects just the unsafe intervals. The two moves or soaks that it finds
-  really clash, at the number of cycles that it gives. No baskets clash at fewer cycles, and if a tank
-  clashes at that many, a tank's clash is the one found.
+- **Rejections.** `--interval` rejects an interval just when it's unsafe. With windows, that means
+  unsafe for every choice of soaks.
+- **The clash that's found** is real, at the number of cycles that it gives. No baskets clash at fewer
+  cycles. If both a tank and the hoist clash at that number, the tank's clash is the one found.
 - **Why two moves clash.** They're counted as carried at once just when they overlap. Otherwise the
-  empty trip is the one from the earlier to the later, it needs the table's time for that direction,
-  and it has the time between the two moves, which is less.
+  time between them is less than the table's time for the empty trip from the earlier to the later.
 - **The timetable** is only made for a safe interval, which with `--interval` is the one asked about.
   It has each move once, at exactly the time that its basket's soaks require, and each empty trip
   takes the table's time for its direction. Each row starts when and where the one before it ends.
   Together they last one interval, and leave the hoist where it began.
-- **Windows.** Each has exactly the least and the most that its file gives.
-- **No better choice.** No soaks within the windows are safe at a shorter cycle than the one given,
-  and `--interval` rejects an interval just when no such soaks are safe at it. At the same cycle, no
-  safe choice starts its last move sooner or, if that ties, its second move, and so on, which is the
-  tie-break above. This covers every choice whose soaks, in millionths, have a common denominator
-  below 2^63.
+- **No quicker soaks.** No soaks within the windows are safe at a cycle below the shortest cycle.
+- **Ties.** Among soaks with the same cycle, the search finds the least total soak time, then the
+  shortest soak 1, and so on. That the command goes on to use those very soaks, and not others with
+  the same cycle, is only tested.
 - **One set of soaks.** The table of chosen soaks, the ranges and the timetable are made from the
   same line, which differs from the file's only in its soaks.
 - **The cycle to set** is exactly a whole number of steps, and is safe. No smaller number of steps is
-  safe, with any of the choices above, and the soaks have the same tie-break. The table of soaks and
-  the timetable are made for that cycle. The shortest cycle is the same as without `--step`.
+  safe, with any soaks within the windows. The table of soaks and the timetable are made for that
+  cycle. The shortest cycle is the same as without `--step`.
 - **Writing a time** gives a number with exactly that value (src/notation.stet).
 
-That the chosen soaks are within their windows, and safe at the interval that they were chosen for,
-is checked on every run. So is that a cycle to set which comes with chosen soaks is a whole number of
-steps. It's proved that nothing is printed for soaks that fail the check.
+With windows, three things are checked on every run: the chosen soaks are within their windows, they're
+safe at the interval that they were chosen for, and a cycle to set is a whole number of steps. It's
+proved that no answer is given if that check fails.
+
+Where a rule speaks of any soaks within the windows, it includes fractions, as long as they have a
+common denominator below 2^63 when they're counted in millionths.
 
 ## What's only tested
 
