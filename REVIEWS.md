@@ -64,3 +64,48 @@ README.md or NOTES.md names each of these.
 It called the tie-break proved all the way to the answer, with `--step` too. The claims state it for
 the search (`best_between`), and no claim of its callers carries it on. README.md now says so. The other
 rules match their claims.
+
+## 2027-01-09, a second review, of d27e564
+
+No new bug was found, and no panic. The `--step` bug above is still there: its first row took 5.3 s.
+
+### For the owner to decide
+The first two add to the slow lines above, and use the same `line` function. Each line has 20 soaks that
+may run 25% longer, for which the ticket for windows asks a few seconds. None took a minute, and README.md
+warns of a busy hoist, so they aren't counted as bugs. Times are of `stet build`, one run at a time.
+
+- **`--interval` can be slow on a line that's instant without it.** README.md's only figure for it is
+  "at most 0.2 s". This also bears on the `--step` bug: in the first two rows `--step 60` gives 480, so
+  making it as quick as `--interval` at the cycle to set wouldn't cure them.
+
+  | Line | No option | `--interval` | `--step 60` |
+  |-|-|-|-|
+  | `line 20 20 0.5 360 450` | 0.01 s | 5.9 s to permit 480 | 6.0 s |
+  | `line 20 20 0.5 350 437.5` | 0.13 s | 14 s to permit 480 | 14 s |
+  | `line 20 20 1 400 500` | 0.002 s | 5.9 s to forbid 550 | |
+
+- **Slow lines are common when the soaks are alike and the hoist is busy.** Of 400 such lines, 52 took
+  over 3 s with no option (four runs at a time). README.md has 3 in 1,000 for its own mix. The slowest seen was
+  `line 20 20 0 280 350`, which takes 49 s to find 420. That's just its 21 moves of 20 added up, and
+  `--interval 420` permits it in 0.002 s.
+- **A comment runs on past a lone carriage return.** Where an editor shows that as a new line, steps that
+  look like part of the route are left out with no warning. This file has all the rows of
+  examples/rinse.txt, but gives 63 and not 89, since Etch is skipped. It takes mixed line endings, and a
+  soak and a move both have to be lost, so it's unlikely. The same example with only CR endings is refused.
+
+  ```sh
+  sed 's/^soak   Etch 20$/# was 25\rsoak   Etch 20\rmove   6/; 8d' examples/rinse.txt | tmp/main
+  ```
+
+### What was tried
+- 3,000 lines of 6 to 14 windows, which is too many soaks for a grid, with shared tanks, one-way loops and
+  tanks out of order. The printed soaks and moves were checked in exact fractions. Then one thing was changed
+  and the answers compared: another unit, the route run backward, a wider window, windows narrowed around
+  the choice, `--interval` at and just below the cycle, and `--step` against `--interval`. All agreed.
+- Times of 4,400 lines with varied soaks: shared tanks, a few tanks used over and over, half the soaks
+  fixed, one window among 80 soaks, `30 to 30` throughout, a most of 9999, and a nearly instant hoist.
+  The slowest took 0.12 s. Of 2,200 lines with soaks alike, none with 12 soaks took over 3 s.
+- Long routes through four tanks. With fixed soaks, 1,000 dips take 0.5 s, 2,000 take 3.5 s and 4,000 take 28 s.
+- Files through a link, a loop of links and a slow pipe, closed input and output, and output cut off by a
+  size limit. A byte-order mark, UTF-16, Latin-1, decimal commas, an unquoted `100 1/3`, and names with
+  joiners, accents, emoji or `#`. Each got a right answer or a refusal.
