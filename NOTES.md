@@ -1,11 +1,7 @@
 # Notes
 
 ## Open questions
-- Is it right for `--step` to pass over a forbidden cycle? Its ticket says to bring the shortest cycle
-  up to a whole number of steps, but that can break rules 1 and 2. With examples/rinse.txt and
-  `--step 35` it gives 105, at which the hoist can't reach a move in time. So the command goes on to
-  the first whole number of steps that's permitted, here 140. It prints no remark about that, since
-  the ticket fixes the output.
+None.
 
 ## Rules that must always hold
 1. The hoist is never needed in two places, and always has time to travel empty between jobs.
@@ -46,3 +42,5 @@
   choice may avoid that clash, but then has one of its own.
 - `--step` has the limits of a time in the file, so it's at most 1,000,000,000 and can't be a fraction.
   If it's given twice, the last one counts, and the first isn't looked at.
+- `--step` passes over a forbidden cycle to the first whole number of steps that's permitted, and
+  prints no remark about it.
