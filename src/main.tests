@@ -238,6 +238,27 @@ test "bad input exits with 2" with scenarios {
   })
 }
 
+// The three-tank line, with some of its text replaced.
+fn rinse_with(part: Str, replacement: Str) -> Text { rinse.utf8_lossy().replace(part, replacement) }
+
+test "a comment that would swallow a soak and a move is bad input" with scenarios {
+  etch = "\nsoak   Etch 20\nmove   6"
+  message = "a comment has more text after a line break that isn't a line feed"
+  with_tool(() => {
+    expect run_command("", input: rinse_with(etch, "\n# was 25\rsoak   Etch 20\rmove   6"))
+      == refused("line 7: {message}")
+    expect run_command(
+      "",
+      input: rinse_with("\nmove   6\nsoak   Etch", "  # hot\u{2028}move   6\u{2028}soak   Etch"),
+    ) == refused("line 5: {message}")
+  })
+}
+
+test "a comment may end in line breaks and blanks" with scenarios {
+  input = rinse_with("Etch 20", "Etch 20  # was\t25\r ").replace("\n", "\r\n")
+  with_tool(() => { expect run_command("", input: input) == run_command("rinse") })
+}
+
 test "a reader that goes away ends the tool with 141" with scenarios {
   with_tool(() => {
     process = start_command("rinse -i 1")
