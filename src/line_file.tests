@@ -123,3 +123,56 @@ test "a damaged file is read or refused, and never crashes the reader" (position
     return
   }
 }
+
+// Every way that some editor ends a row.
+table Ending          | text: Str {
+  line_feed           | "\n"
+  windows             | "\r\n"
+  carriage_return     | "\r"
+  vertical_tab        | "\u{b}"
+  form_feed           | "\u{c}"
+  next_line           | "\u{85}"
+  line_separator      | "\u{2028}"
+  paragraph_separator | "\u{2029}"
+}
+
+// Some neighboring rows get a comment and another ending, as if they were pasted in.
+test "a file is refused, or is read as the rows that an editor shows" (
+  file: SampleFile,
+  ending: Ending,
+  comment: Bool,
+) {
+  rows = file.text().lines().map(row => "{row}")
+  meant = parse(file.text())
+  for first in 0..rows.size {
+    for count in 1..=3 {
+      var text = ""
+      for at, row in rows {
+        text.add(row)
+        if at == first or comment { text.add(" # note") }
+        text.add(if first <= at < first + count { ending.text } else { "\n" })
+      }
+
+      read = parse(text) catch _ { continue }
+      expect read == meant
+    }
+  }
+}
+
+test "a comment is refused just when more text follows a line break in it" {
+  breaks = ["\r", "\u{b}", "\u{c}", "\u{85}", "\u{2028}", "\u{2029}"]
+  blanks = [" ", "\t"]
+  texts = ["x", "#", "é", "\u{a0}", "\u{0}", "\u{2027}"]
+  all: List<Text> = breaks.map(c => "{c}") + blanks.map(c => "{c}") + texts.map(c => "{c}")
+  (row, line_number) = each(("move 3", 2), ("10.5\n", 4), ("9 9 0", 10))
+  for a in all {
+    for b in all {
+      for c in all {
+        hides_text =
+          (breaks.has(a) and (texts.has(b) or texts.has(c))) or (breaks.has(b) and texts.has(c))
+        expect refused_line(sample.replace(row, "{row}#{a}{b}{c}"))
+          == if hides_text { line_number } else { none }
+      }
+    }
+  }
+}
