@@ -16,6 +16,7 @@ None.
 10. The cycle to set is exactly a whole number of steps, and is permitted. No smaller number of steps
     is permitted by any choice within the windows.
 11. The shortest cycle printed is the same with `--step` as without it.
+12. Nothing that follows a line break is silently lost in a comment. README.md lists the line breaks.
 
 ## Other rules
 - A basket can't be set down in a tank at the instant that another is lifted out.

@@ -40,6 +40,10 @@ Out       8   6         4     2      0
   takes the table's time, even if going by way of another station would be quicker.
 - Use any one unit of time. Times have up to 6 decimal places, and neither a time nor the whole route
   may be over 1,000,000,000. A name is one word, and `#` starts a comment.
+- A comment runs to the next line feed. Some editors also end a row at a carriage return, vertical
+  tab, form feed, U+0085, U+2028 or U+2029, so the file is refused if more text follows one of those
+  within a comment. Spaces, tabs and those six characters don't count as more text, so Windows line
+  endings work. The message names the line, counted by line feeds.
 
 ## Find the shortest cycle
 
@@ -181,7 +185,8 @@ common denominator below 2^63 when they're counted in millionths.
 
 - That the search ends, and that its soaks pass the check above. On generated lines, its choice is
   compared with trying every choice on a grid.
-- Splitting the file into words, handing what was read to the solver, and the exit code.
+- Splitting the file into words, refusing a comment that could hide a row, handing what was read to
+  the solver, and the exit code.
 - Printing: the wording, the layout, and that every value appears in its right place. This includes
   working out when a rejection's two baskets enter, and when their moves or soaks start and end.
   Generated files are run through the command, and all that it prints is compared with a plain version

@@ -96,7 +96,15 @@ fn split_rows(text: Str) -> Rows {
   lines = text.lines()
   var all = List<Row>()
   for index, text_line in lines {
-    words: List<Text> = text_line.cut('#').0.words().map(word => "{word}")
+    (content, comment) = text_line.cut('#')
+    if comment is some(remark) and hides_text(remark) {
+      fail Mistake {
+        line_number: index + 1,
+        message: "a comment has more text after a line break that isn't a line feed",
+      }
+    }
+
+    words: List<Text> = content.words().map(word => "{word}")
     if words.is_empty() { continue }
     row = Row { number: index + 1, words }
     if words.any(word => word.char_list().any(char => char.is_unsafe_to_print())) {
@@ -107,6 +115,21 @@ fn split_rows(text: Str) -> Rows {
   }
 
   Rows { all, last_line_number: max(lines.size, 1) }
+}
+
+// Some editors start a new row at these characters, so what follows one may not look like a
+// comment.
+fn hides_text(comment: Str) -> Bool {
+  var is_after_break = false
+  for char in comment.chars {
+    match char {
+      '\r' | '\u{b}' | '\u{c}' | '\u{85}' | '\u{2028}' | '\u{2029}' => is_after_break = true
+      ' ' | '\t' => {}
+      else => if is_after_break { return true }
+    }
+  }
+
+  false
 }
 
 fn Rows.next(edit self, expected: Str) -> Row {
