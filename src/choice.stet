@@ -70,7 +70,7 @@ pub fn for_shortest_cycle(recipe: Recipe) -> Choice {
 }
 
 // Chooses for the shortest cycle that's a whole number of steps, given the choice for the shortest
-// of all. It's one search, and doesn't try each step in turn.
+// of all. After the first, it doesn't try each step in turn.
 pub fn for_step(recipe: Recipe, quickest: Choice, step: Positive) -> Choice {
   proved require is_unbeaten(recipe, quickest.ticks(), none)
   claim recipe.allows(result.line)
@@ -82,8 +82,11 @@ pub fn for_step(recipe: Recipe, quickest: Choice, step: Positive) -> Choice {
 
   parts = quickest.line.parts
   rounded = quickest.interval.divided_by(parts).round_up(step)
+
+  // That's usually permitted, and a search of longer cycles too could lose itself among them.
+  if best_between(recipe, whole(rounded), whole(rounded), step) is some(choice) { return choice }
   at_same_soaks = intervals.first_in_steps(intervals.permitted(quickest.line), i128(step) * parts)
-  best_between(recipe, whole(rounded), whole(at_same_soaks / parts), step)
+  best_between(recipe, whole(rounded + step), whole(at_same_soaks / parts), step)
     else panic("the search missed the quickest soaks")
 }
 
