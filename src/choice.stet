@@ -9,6 +9,7 @@ import ./recipe { Recipe }
 import ./safety { hoist_clashes, is_safe, permits, safe_at, tank_clashes }
 import ./search { Problem, Rule, is_candidate, is_matched }
 import ./timing { Gap, Rival }
+import ./tour { Hoist, Window }
 
 // A line with chosen soaks, and the interval that they were chosen for, in the line's own parts.
 pub data Choice { line: Line, interval: Fraction }
@@ -183,7 +184,20 @@ fn problem_for(recipe: Recipe, step: Positive?) -> Problem {
     gaps: gaps_for(recipe),
     rules: rules_for(recipe),
     step,
+    hoist: if recipe.line.moves.size <= tour.max_moves { hoist_for(recipe) } else { none },
   }
+}
+
+fn hoist_for(recipe: Recipe) -> Hoist {
+  line = recipe.line
+  count = line.moves.size
+  Hoist(
+    List.filled_by(count, from => List.filled_by(count, to => hoist_gap(line, from, to).ticks)),
+    List.filled_by(count - 1, soak => Window {
+      least: Int(line.soak(soak).length()),
+      most: recipe.most[soak],
+    }),
+  )
 }
 
 spec fn is_needed(gap: Gap, recipe: Recipe) -> Bool {

@@ -89,3 +89,28 @@ test "a step gets the first cycle at which any soaks work, and the first soaks t
   expect choice.interval == whole(cycle) and choice.line == first_that_runs(recipe, cycle, 1)
   expect runs_cleanly(choice.line, cycle, 1)
 }
+
+// Short soaks keep the hoist busy, and a window on each leaves many orders of its moves to try.
+test "trying the hoist's orders changes no answer" (
+  sample: Sample,
+  widths: [Widening; 6],
+  step: Step?,
+) {
+  busy = Sample {
+    ..sample,
+    dips: sample.dips.map(dip => samples.Dip { ..dip, soak: dip.soak / 3 }),
+  }
+
+  most = List.filled_by(busy.dips.size, i => Ticks(busy.dips[i].soak + 2 * widths[i]))
+  problem = problem_for(Recipe { line: busy.line(), most, has_windows: true }, step)
+  for (shortest, longest) in [(1, 200), (2, 3), (25, 25), (33, 33)] {
+    (from, to) = (whole(shortest * (step else 1)), whole(longest * (step else 1)))
+    match (
+      search.best(problem, from, to),
+      search.best(Problem { ..problem, hoist: none }, from, to),
+    ) {
+      (some(a), some(b)) => { expect not a.is_better_than(b) and not b.is_better_than(a) }
+      (a, b) => { expect a == b }
+    }
+  }
+}

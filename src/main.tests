@@ -1137,3 +1137,42 @@ test "a generated file gets the first number of steps that has no clash" (
     }
   })
 }
+
+// Twenty like tanks in a row, with times in tenths. Each soak may run 25% longer.
+fn like_tanks(move: Int, hop: Int, soak: Int) -> Text {
+  var text = "load S0\n"
+  for tank in 1..=20 {
+    text.add("move {tenths(move)}\nsoak S{tank} {tenths(soak)} to {tenths(soak * 5 / 4)}\n")
+  }
+
+  text.add("move {tenths(move)}\nunload S21\n")
+  text.add("empty {List.filled_by(22, station => "S{station}").join(" ")}\n")
+  for from in 0..22 {
+    text.add("S{from} {List.filled_by(22, to => tenths(hop * (to - from).abs())).join(" ")}\n")
+  }
+
+  text
+}
+
+fn tenths(count: Int) -> Text { "{count / 10}.{count % 10}" }
+
+// The last column of the table of chosen soaks.
+fn chosen_soaks(options: Str, input: Str) -> Text {
+  rows = run_command(options, input: input).stdout.lines().map(row => "{row}")
+  header = rows.find_where(row => row == "Chosen soaks:") else panic("no soaks were chosen")
+  rows[header + 2..header + 22].map(row => "{row.cut_last(' ').1 else ""}").join(" ")
+}
+
+// test/busy.sh times these lines, and checks all that they print.
+test "a busy line of like tanks gets the best soaks" with scenarios {
+  set_time_limit(120s)
+  with_tool(() => {
+    expect chosen_soaks("", like_tanks(200, 0, 2800))
+      == "280 280 280 280 280 280 300 280 280 280 " + "280 280 280 300 280 280 280 280 280 280"
+    expect chosen_soaks("--step 5", like_tanks(250, 10, 4700))
+      == "532 533 533 533 533 533 533 533 533 533 " + "533 533 533 533 533 533 533 533 533 533"
+    expect chosen_soaks("--interval 480", like_tanks(200, 5, 3600))
+      == "360 437 439 370.5 439 439 370.5 368.5 360 368.5 "
+        + "439 439 370.5 439 439 411.5 439 439 381.5 439"
+  })
+}

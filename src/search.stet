@@ -3,9 +3,12 @@
 // It starts with the earliest timing that keeps the gaps. If that breaks a rule, any solution has
 // to keep one of two more gaps, so it tries each. A gap can only make a timing later, so a plan
 // that's no better than the best solution so far is dropped.
-import ./fraction { Fraction, Positive }
+//
+// That's slow when the hoist's moves nearly fill the cycle, so there it also tries their orders.
+import ./fraction { Fraction, Positive, whole }
 import ./plan { Plan, unsettled }
 import ./timing { Gap, Rival, Timing }
+import ./tour { Hoist, Tour }
 
 // Two baskets need the same thing. However many cycles apart they enter, either the older one is
 // done with it first, or the newer one is.
@@ -22,7 +25,13 @@ pub spec fn Rule.is_obeyed_by(self, rival: Rival) -> Bool {
 }
 
 // If there's a step, the cycle has to be a whole number of that many ticks.
-pub data Problem { move_count: Size, gaps: List<Gap>, rules: List<Rule>, step: Positive? = none }
+pub data Problem {
+  move_count: Size,
+  gaps: List<Gap>,
+  rules: List<Rule>,
+  step: Positive? = none,
+  hoist: Hoist? = none,  // It only repeats some of the gaps and rules, in the form that tours need.
+}
 
 pub spec fn Problem.is_solved_by(self, rival: Rival) -> Bool {
   rival.starts.size == @move_count
@@ -52,24 +61,106 @@ pub fn best(problem: Problem, shortest: Fraction, longest: Fraction) -> Timing? 
     if is_candidate(rival, problem, shortest, longest) { is_matched(rival, result) }
   }
 
-  start = unsettled(shortest, problem.move_count)
-  var root = Plan { gaps: problem.gaps, timing: start, step: problem.step }
-
-  if not root.settle(longest) { return none }
-  var open: List<Plan> = [root], found: Timing? = none
   var order = List.filled_by(problem.rules.size, rule => Size(rule))
-  while not open.is_empty() {
-    invariant every rival: Rival {
-      if is_candidate(rival, problem, shortest, longest) {
-        is_matched(rival, found) or any plan in open { plan.admits(rival) }
+  var from = shortest
+  if problem.hoist is some(hoist) {
+    // Far more orders fit a cycle that's a little longer, so the busy cycles are taken in narrow
+    // bands, shortest first. They end where the hoist has a third of its time to spare.
+    load = Tour(hoist).least_cycle(hoist, Int(longest.ceiling()))
+    while from.floor() < load + load / 2 {
+      edge = max(from.floor(), load) + load / 40 + 1
+      end = edge - edge % (problem.step else 1)
+      is_last = not whole(end).is_below(longest)
+      to = if is_last { longest } else { whole(end) }
+      if best_in_band(problem, hoist, from, to, edit order) is some(timing) {
+        if not timing.has_cycle_between(from, to) { panic("the cycle is outside its band") }
+        return timing
       }
+
+      from = whole(end + (problem.step else 0))
+      if is_last or longest.is_below(from) { return none }
+    }
+  }
+
+  start = unsettled(from, problem.move_count)
+  var root = Plan { gaps: problem.gaps, timing: start, step: problem.step }, found: Timing? = none
+  if root.settle(longest) { exhaust(problem, root, longest, edit found, edit order) }
+  found
+}
+
+// A tour, and a timing that's no later than any that keeps its order.
+data Draft { tour: Tour, timing: Timing }
+
+// Each way of searching is slow on some lines that the other finds easy, so they take turns and
+// share what they find. Each covers the whole band, so it's over when either runs out.
+fn best_in_band(
+  problem: Problem,
+  hoist: Hoist,
+  shortest: Fraction,
+  longest: Fraction,
+  edit order: List<Size>,
+) -> Timing? {
+  first = Draft { tour: Tour(hoist), timing: unsettled(shortest, problem.move_count) }
+  var plans: List<Plan> = [try plan_for(problem, hoist, first, longest)]
+  var drafts: List<Draft> = [first], found: Timing? = none, turn = 0
+  while not plans.is_empty() and not drafts.is_empty() {
+    // A turn of either kind takes about as long. Drafts get two in three, as they usually win.
+    if turn == 0 {
+      next = plans.remove(plans.size - 1)
+      plans.append(explore(problem, next, longest, edit found, edit order))
+    } else {
+      next = drafts.remove(drafts.size - 1)
+      drafts.append(extend(problem, hoist, next, longest, edit found, edit order))
     }
 
-    next = open.remove(open.size - 1)
-    open.append(explore(problem, next, longest, edit found, edit order))
+    turn = (turn + 1) % 3
   }
 
   found
+}
+
+// Returns the settled plan that keeps a draft's order, if it has a cycle up to `limit`.
+fn plan_for(problem: Problem, hoist: Hoist, draft: Draft, limit: Fraction) -> Plan? {
+  gaps = problem.gaps + draft.tour.gaps(hoist, Int(limit.ceiling()))
+  var plan = Plan { gaps, timing: draft.timing, step: problem.step }
+  if plan.settle(limit) { plan } else { none }
+}
+
+// Drops a draft, or finishes it, or adds a move to it. Returns the drafts that replace it.
+fn extend(
+  problem: Problem,
+  hoist: Hoist,
+  draft: Draft,
+  longest: Fraction,
+  edit found: Timing?,
+  edit order: List<Size>,
+) -> List<Draft> {
+  limit = found?.interval() else longest
+  plan = plan_for(problem, hoist, draft, limit) else return []
+  if found is some(timing) and not plan.timing.is_better_than(timing) { return [] }
+  if draft.tour.is_complete(hoist) {
+    // A route that returns to a tank may still break that tank's rule.
+    exhaust(problem, plan, longest, edit found, edit order)
+    return []
+  }
+
+  tours = draft.tour.extensions(hoist, Int(limit.ceiling()))
+  tours.map(tour => Draft { tour, timing: plan.timing })
+}
+
+// Explores a plan, and all that it splits into.
+fn exhaust(
+  problem: Problem,
+  take root: Plan,
+  longest: Fraction,
+  edit found: Timing?,
+  edit order: List<Size>,
+) {
+  var open: List<Plan> = [root]
+  while not open.is_empty() {
+    next = open.remove(open.size - 1)
+    open.append(explore(problem, next, longest, edit found, edit order))
+  }
 }
 
 pub spec fn is_matched(rival: Rival, found: Timing?) -> Bool {
