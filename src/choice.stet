@@ -2,14 +2,14 @@
 part proofs/choice
 
 import ./clash
-import ./fraction { Fraction, Positive, Rational, whole }
+import ./fraction { Fraction, Positive, Rational, exactly, whole }
 import ./intervals
 import ./line { Line }
 import ./recipe { Recipe }
 import ./safety { hoist_clashes, is_safe, permits, safe_at, tank_clashes }
 import ./search { Problem, Rule, is_candidate, is_matched }
 import ./timing { Gap, Rival }
-import ./tour { Hoist, Window }
+import ./tour { Hoist, Lead, Window }
 
 // A line with chosen soaks, and the interval that they were chosen for, in the line's own parts.
 pub data Choice { line: Line, interval: Fraction }
@@ -86,6 +86,14 @@ pub fn for_step(recipe: Recipe, quickest: Choice, step: Positive) -> Choice {
 
   // That's usually permitted, and a search of longer cycles too could lose itself among them.
   if best_between(recipe, whole(rounded), whole(rounded), step) is some(choice) { return choice }
+  prove every ticks: Rational {
+    if ticks.is_in_steps(step) and exactly(rounded).is_below(ticks) {
+      not ticks.is_below(exactly(rounded + step))
+    }
+  } by {
+    fraction.next_step_is_no_later(ticks, rounded, step)
+  }
+
   at_same_soaks = intervals.first_in_steps(intervals.permitted(quickest.line), i128(step) * parts)
   best_between(recipe, whole(rounded + step), whole(at_same_soaks / parts), step)
     else panic("the search missed the quickest soaks")
@@ -189,10 +197,21 @@ fn problem_for(recipe: Recipe, step: Positive?) -> Problem {
 }
 
 fn hoist_for(recipe: Recipe) -> Hoist {
+  claim every other: Line {
+    every ticks: Rational {
+      if is_workable(recipe, other, ticks) { result.is_obeyed_by(timing_of(other, ticks)) }
+    }
+  } by {
+    line_obeys_hoist(result, recipe, other, ticks)
+  }
+
   line = recipe.line
   count = line.moves.size
   Hoist(
-    List.filled_by(count, from => List.filled_by(count, to => hoist_gap(line, from, to).ticks)),
+    List.filled_by(
+      count,
+      from => List.filled_by(count, to => Lead(hoist_gap(line, from, to).ticks)),
+    ),
     List.filled_by(count - 1, soak => Window {
       least: Int(line.soak(soak).length()),
       most: recipe.most[soak],

@@ -123,6 +123,11 @@ pub proof fn dividing_undoes_multiplying(a: Rational, b: Rational, factor: Int) 
   claim b.is_below(a.divided_by(factor)) == b.times(factor).is_below(a)
 }
 
+pub proof fn next_step_is_no_later(time: Rational, ticks: Int, step: Int) {
+  require time.is_in_steps(step), exactly(ticks).is_in_steps(step), exactly(ticks).is_below(time)
+  claim not time.is_below(exactly(ticks + step))
+}
+
 proof fn no_step_between(time: Rational, count: Int, step: Int) {
   require time.is_in_steps(step), exactly((count - 1) * step).is_below(time)
   claim not time.is_below(exactly(count * step))

@@ -5,8 +5,8 @@
 // that's no better than the best solution so far is dropped.
 //
 // That's slow when the hoist's moves nearly fill the cycle, so there it also tries their orders.
-import ./fraction { Fraction, Positive, whole }
-import ./plan { Plan, unsettled }
+import ./fraction { Fraction, Positive, exactly, whole }
+import ./plan { Plan, is_no_later, unsettled }
 import ./timing { Gap, Rival, Timing }
 import ./tour { Hoist, Tour }
 
@@ -39,6 +39,7 @@ pub spec fn Problem.is_solved_by(self, rival: Rival) -> Bool {
     and rival.interval().suits(@step)
     and rival.keeps_all(@gaps)
     and every rule in @rules { rule.is_obeyed_by(rival) }
+    and if @hoist is some(hoist) { hoist.is_obeyed_by(rival) }
 }
 
 pub spec fn is_candidate(
@@ -62,28 +63,41 @@ pub fn best(problem: Problem, shortest: Fraction, longest: Fraction) -> Timing? 
   }
 
   var order = List.filled_by(problem.rules.size, rule => Size(rule))
-  var from = shortest
+  var from = shortest, found: Timing? = none
   if problem.hoist is some(hoist) {
     // Far more orders fit a cycle that's a little longer, so the busy cycles are taken in narrow
     // bands, shortest first. They end where the hoist has a third of its time to spare.
     load = Tour(hoist).least_cycle(hoist, Int(longest.ceiling()))
     while from.floor() < load + load / 2 {
+      invariant every rival: Rival {
+        if is_candidate(rival, problem, shortest, longest) {
+          is_matched(rival, found) or not rival.interval().is_below(from.exact())
+        }
+      }
+
       edge = max(from.floor(), load) + load / 40 + 1
       end = edge - edge % (problem.step else 1)
       is_last = not whole(end).is_below(longest)
       to = if is_last { longest } else { whole(end) }
-      if best_in_band(problem, hoist, from, to, edit order) is some(timing) {
-        if not timing.has_cycle_between(from, to) { panic("the cycle is outside its band") }
-        return timing
+      search_band(problem, hoist, from, to, edit found, edit order)
+      prove every rival: Rival {
+        if is_candidate(rival, problem, shortest, longest) and not is_matched(rival, found) {
+          not is_last and not rival.interval().is_below(exactly(end + (problem.step else 0)))
+        }
+      } by {
+        prove not is_candidate(rival, problem, from, to)
+        if problem.step is some(step) {
+          fraction.next_step_is_no_later(rival.interval(), end, step)
+        }
       }
 
       from = whole(end + (problem.step else 0))
-      if is_last or longest.is_below(from) { return none }
+      if is_last or longest.is_below(from) { return found }
     }
   }
 
   start = unsettled(from, problem.move_count)
-  var root = Plan { gaps: problem.gaps, timing: start, step: problem.step }, found: Timing? = none
+  var root = Plan { gaps: problem.gaps, timing: start, step: problem.step }
   if root.settle(longest) { exhaust(problem, root, longest, edit found, edit order) }
   found
 }
@@ -91,19 +105,46 @@ pub fn best(problem: Problem, shortest: Fraction, longest: Fraction) -> Timing? 
 // A tour, and a timing that's no later than any that keeps its order.
 data Draft { tour: Tour, timing: Timing }
 
+// The draft hasn't ruled this rival out.
+spec fn Draft.admits(self, rival: Rival, hoist: Hoist) -> Bool {
+  opaque
+
+  @tour.is_followed_by(rival, hoist) and is_no_later(@timing.exact(), rival)
+}
+
 // Each way of searching is slow on some lines that the other finds easy, so they take turns and
 // share what they find. Each covers the whole band, so it's over when either runs out.
-fn best_in_band(
+fn search_band(
   problem: Problem,
   hoist: Hoist,
   shortest: Fraction,
   longest: Fraction,
+  edit found: Timing?,
   edit order: List<Size>,
-) -> Timing? {
+) {
+  proved require problem.hoist == hoist
+  claim every rival: Rival {
+    if is_matched(rival, old found) or is_candidate(rival, problem, shortest, longest) {
+      is_matched(rival, found)
+    }
+  }
+
   first = Draft { tour: Tour(hoist), timing: unsettled(shortest, problem.move_count) }
-  var plans: List<Plan> = [try plan_for(problem, hoist, first, longest)]
-  var drafts: List<Draft> = [first], found: Timing? = none, turn = 0
+  root = plan_for(problem, hoist, first, longest) else return
+  var plans: List<Plan> = [root], drafts: List<Draft> = [first], turn = 0
   while not plans.is_empty() and not drafts.is_empty() {
+    invariant every rival: Rival {
+      if is_matched(rival, old found) { is_matched(rival, found) }
+    }
+
+    invariant every rival: Rival {
+      if is_candidate(rival, problem, shortest, longest) {
+        is_matched(rival, found)
+          or (any plan in plans { plan.admits(rival) }
+            and any draft in drafts { draft.admits(rival, hoist) })
+      }
+    }
+
     // A turn of either kind takes about as long. Drafts get two in three, as they usually win.
     if turn == 0 {
       next = plans.remove(plans.size - 1)
@@ -115,12 +156,20 @@ fn best_in_band(
 
     turn = (turn + 1) % 3
   }
-
-  found
 }
 
 // Returns the settled plan that keeps a draft's order, if it has a cycle up to `limit`.
 fn plan_for(problem: Problem, hoist: Hoist, draft: Draft, limit: Fraction) -> Plan? {
+  claim every rival: Rival {
+    if problem.is_solved_by(rival)
+        and draft.admits(rival, hoist)
+        and not limit.exact().is_below(rival.interval()) {
+      result is some(plan) and plan.admits(rival)
+    }
+  } by {
+    within_ceiling(rival, limit)
+  }
+
   gaps = problem.gaps + draft.tour.gaps(hoist, Int(limit.ceiling()))
   var plan = Plan { gaps, timing: draft.timing, step: problem.step }
   if plan.settle(limit) { plan } else { none }
@@ -135,9 +184,24 @@ fn extend(
   edit found: Timing?,
   edit order: List<Size>,
 ) -> List<Draft> {
+  claim every rival: Rival {
+    if is_matched(rival, old found) { is_matched(rival, found) }
+  }
+
+  claim every rival: Rival {
+    if problem.is_solved_by(rival)
+        and draft.admits(rival, hoist)
+        and not longest.exact().is_below(rival.interval()) {
+      is_matched(rival, found) or any next in result { next.admits(rival, hoist) }
+    }
+  } by {
+    within_ceiling(rival, (old found)?.interval() else longest)
+  }
+
+  proof timing_bounds_its_rivals(draft.timing, found)
+  if found is some(timing) and not draft.timing.is_better_than(timing) { return [] }
   limit = found?.interval() else longest
   plan = plan_for(problem, hoist, draft, limit) else return []
-  if found is some(timing) and not plan.timing.is_better_than(timing) { return [] }
   if draft.tour.is_complete(hoist) {
     // A route that returns to a tank may still break that tank's rule.
     exhaust(problem, plan, longest, edit found, edit order)
@@ -156,8 +220,32 @@ fn exhaust(
   edit found: Timing?,
   edit order: List<Size>,
 ) {
+  claim every rival: Rival {
+    if is_matched(rival, old found) { is_matched(rival, found) }
+  }
+
+  claim every rival: Rival {
+    if problem.is_solved_by(rival)
+        and (old root).admits(rival)
+        and not longest.exact().is_below(rival.interval()) {
+      is_matched(rival, found)
+    }
+  }
+
   var open: List<Plan> = [root]
   while not open.is_empty() {
+    invariant every rival: Rival {
+      if is_matched(rival, old found) { is_matched(rival, found) }
+    }
+
+    invariant every rival: Rival {
+      if problem.is_solved_by(rival)
+          and (old root).admits(rival)
+          and not longest.exact().is_below(rival.interval()) {
+        is_matched(rival, found) or any plan in open { plan.admits(rival) }
+      }
+    }
+
     next = open.remove(open.size - 1)
     open.append(explore(problem, next, longest, edit found, edit order))
   }
@@ -189,7 +277,7 @@ fn explore(
     }
   }
 
-  proof plan_bounds_its_rivals(plan, found)
+  proof timing_bounds_its_rivals(plan.timing, found)
   if found is some(timing) and not plan.timing.is_better_than(timing) { return [] }
   (at, apart) = find_broken(problem.rules, order, plan.timing) else {
     found = plan.timing
@@ -239,26 +327,34 @@ fn split(take plan: Plan, rule: Rule, apart: Positive, limit: Fraction) -> List<
   }
 }
 
-proof fn plan_bounds_its_rivals(plan: Plan, found: Timing?) {
-  claim every rival: Rival {
-    if plan.admits(rival) { is_matched(rival, plan.timing) }
-  } by {
-    if rival.beats(plan.timing.exact()) {
-      timing.winner_is_sooner_somewhere(rival, plan.timing.exact())
+proof fn within_ceiling(rival: Rival, limit: Fraction) {
+  claim every ticks: Int {
+    if not limit.exact().is_below(rival.interval()) and not exactly(ticks).is_below(limit.exact()) {
+      rival.has_cycle_within(ticks)
     }
+  } by {
+    prove not exactly(ticks).is_below(rival.interval())
+  }
+}
+
+proof fn timing_bounds_its_rivals(bound: Timing, found: Timing?) {
+  claim every rival: Rival {
+    if is_no_later(bound.exact(), rival) { is_matched(rival, bound) }
+  } by {
+    if rival.beats(bound.exact()) { timing.winner_is_sooner_somewhere(rival, bound.exact()) }
   }
 
   claim every rival: Rival {
-    if found is some(other) and other.starts.size == plan.timing.starts.size {
-      if plan.timing.exact().beats(other.exact()) {
-        if is_matched(rival, found) { is_matched(rival, plan.timing) }
+    if found is some(other) and other.starts.size == bound.starts.size {
+      if bound.exact().beats(other.exact()) {
+        if is_matched(rival, found) { is_matched(rival, bound) }
       } else {
-        if is_matched(rival, plan.timing) { is_matched(rival, found) }
+        if is_matched(rival, bound) { is_matched(rival, found) }
       }
     }
   } by {
     if found is some(other) and rival.starts.size == other.starts.size {
-      timing.beating_chains(rival, plan.timing.exact(), other.exact())
+      timing.beating_chains(rival, bound.exact(), other.exact())
     }
   }
 }

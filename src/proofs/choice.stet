@@ -105,3 +105,91 @@ proof fn equal_lag_is_safe(line: Line, a: Rational, b: Rational) {
 
   prove not a.is_below(b) and not b.is_below(a)
 }
+
+proof fn line_obeys_hoist(hoist: Hoist, recipe: Recipe, line: Line, ticks: Rational) {
+  spec moves = recipe.line.moves
+
+  require is_workable(recipe, line, ticks), hoist.leads.size == moves.size
+  require every a in 0..moves.size {
+    every b in 0..moves.size {
+      hoist.leads[a][b]
+        == moves[a].end - moves[a].start + recipe.line.empty_times[moves[a].to][moves[b].from]
+    }
+  }
+
+  require every soak, window in hoist.soaks {
+    window.least == moves[soak + 1].start - moves[soak].end and window.most == recipe.most[soak]
+  }
+
+  claim hoist.is_obeyed_by(timing_of(line, ticks))
+
+  rival = timing_of(line, ticks)
+  prove recipe.allows(line) and permits(line, ticks)
+  prove every a in 0..moves.size {
+    every b in 0..moves.size {
+      hoist.leads[a][b] * line.parts
+        == line.moves[a].end
+          - line.moves[a].start
+          + line.empty_times[line.moves[a].to][line.moves[b].from]
+    }
+  }
+
+  safe_at(line, ticks.times(line.parts), 1)
+  prove not hoist_clashes(line, 0, 0, ticks.times(line.parts).times(1))
+  prove hoist.leads[0][0] * rival.parts <= rival.cycle
+  prove every soak in 0..hoist.soaks.size { hoist.soaks_properly(rival, soak) } by {
+    turnaround_fits(line, ticks.times(line.parts), soak)
+    prove hoist.leads[soak][soak + 1] * line.parts == line.moves[soak].end - line.moves[soak].start
+    taken = line.moves[soak + 1].start - line.moves[soak].start
+    prove (hoist.leads[soak][soak + 1] + hoist.soaks[soak].least) * line.parts <= taken
+    prove taken <= (hoist.leads[soak][soak + 1] + hoist.soaks[soak].most) * line.parts
+    prove taken * ticks.denominator <= rival.cycle
+  }
+
+  prove every older in 0..moves.size {
+    every newer in 0..older {
+      every apart: Positive { hoist.takes_turns(rival, older, newer, apart) }
+    }
+  } by {
+    moves_take_turns(hoist, line, ticks, older, newer, apart)
+  }
+}
+
+// A basket is lifted out of its tank before the next one's move into that tank starts.
+proof fn turnaround_fits(line: Line, interval: Rational, soak: Size) {
+  require is_safe(line, interval), interval.numerator > 0, soak + 1 < line.moves.size
+  claim not interval.is_below(exactly(line.moves[soak + 1].start - line.moves[soak].start))
+
+  safe_at(line, interval, 1)
+  prove not tank_clashes(line, soak, soak, interval.times(1))
+  prove not hoist_clashes(line, soak + 1, soak, interval.times(1))
+}
+
+proof fn moves_take_turns(
+  hoist: Hoist,
+  line: Line,
+  ticks: Rational,
+  older: Size,
+  newer: Size,
+  apart: Positive,
+) {
+  require permits(line, ticks), newer < older < line.moves.size, hoist.leads.size == line.moves.size
+
+  spec a = line.moves[older]
+  spec b = line.moves[newer]
+
+  require hoist.leads[older][newer] * line.parts == a.end - a.start + line.empty_times[a.to][b.from]
+  require hoist.leads[newer][older] * line.parts == b.end - b.start + line.empty_times[b.to][a.from]
+
+  claim hoist.takes_turns(timing_of(line, ticks), older, newer, apart)
+
+  safe_at(line, ticks.times(line.parts), apart)
+  prove not hoist_clashes(line, older, newer, ticks.times(line.parts).times(apart))
+  rival = timing_of(line, ticks)
+  prove hoist.leads[older][newer] * rival.parts
+    == (a.end - a.start + line.empty_times[a.to][b.from]) * ticks.denominator
+  prove hoist.leads[newer][older] * rival.parts
+    == (b.end - b.start + line.empty_times[b.to][a.from]) * ticks.denominator
+  prove rival.starts[older] == a.start * ticks.denominator
+    and rival.starts[newer] == b.start * ticks.denominator
+}
