@@ -134,10 +134,6 @@ fn search_band(
   var plans: List<Plan> = [root], drafts: List<Draft> = [first], turn = 0
   while not plans.is_empty() and not drafts.is_empty() {
     invariant every rival: Rival {
-      if is_matched(rival, old found) { is_matched(rival, found) }
-    }
-
-    invariant every rival: Rival {
       if is_candidate(rival, problem, shortest, longest) {
         is_matched(rival, found)
           or (any plan in plans { plan.admits(rival) }
@@ -235,10 +231,6 @@ fn exhaust(
   var open: List<Plan> = [root]
   while not open.is_empty() {
     invariant every rival: Rival {
-      if is_matched(rival, old found) { is_matched(rival, found) }
-    }
-
-    invariant every rival: Rival {
       if problem.is_solved_by(rival)
           and (old root).admits(rival)
           and not longest.exact().is_below(rival.interval()) {
@@ -332,8 +324,6 @@ proof fn within_ceiling(rival: Rival, limit: Fraction) {
     if not limit.exact().is_below(rival.interval()) and not exactly(ticks).is_below(limit.exact()) {
       rival.has_cycle_within(ticks)
     }
-  } by {
-    prove not exactly(ticks).is_below(rival.interval())
   }
 }
 

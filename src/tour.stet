@@ -114,7 +114,6 @@ fn Hoist.least_cycle(self, newest: Size, length: Int, limit: Int) -> Int {
       }
     }
   } by {
-    tour_fits_cycle(tour, rival, self)
     if newest < @soaks.size { next_move_adds_its_detour(tour, rival, self, limit) }
   }
 

@@ -124,7 +124,6 @@ proof fn line_obeys_hoist(hoist: Hoist, recipe: Recipe, line: Line, ticks: Ratio
   claim hoist.is_obeyed_by(timing_of(line, ticks))
 
   rival = timing_of(line, ticks)
-  prove recipe.allows(line) and permits(line, ticks)
   prove every a in 0..moves.size {
     every b in 0..moves.size {
       hoist.leads[a][b] * line.parts
@@ -134,8 +133,6 @@ proof fn line_obeys_hoist(hoist: Hoist, recipe: Recipe, line: Line, ticks: Ratio
     }
   }
 
-  safe_at(line, ticks.times(line.parts), 1)
-  prove not hoist_clashes(line, 0, 0, ticks.times(line.parts).times(1))
   prove hoist.leads[0][0] * rival.parts <= rival.cycle
   prove every soak in 0..hoist.soaks.size { hoist.soaks_properly(rival, soak) } by {
     turnaround_fits(line, ticks.times(line.parts), soak)
@@ -161,6 +158,8 @@ proof fn turnaround_fits(line: Line, interval: Rational, soak: Size) {
   claim not interval.is_below(exactly(line.moves[soak + 1].start - line.moves[soak].start))
 
   safe_at(line, interval, 1)
+
+  // The tank puts the move out before the end of the next move in, and the hoist before its start.
   prove not tank_clashes(line, soak, soak, interval.times(1))
   prove not hoist_clashes(line, soak + 1, soak, interval.times(1))
 }
@@ -183,13 +182,8 @@ proof fn moves_take_turns(
 
   claim hoist.takes_turns(timing_of(line, ticks), older, newer, apart)
 
-  safe_at(line, ticks.times(line.parts), apart)
   prove not hoist_clashes(line, older, newer, ticks.times(line.parts).times(apart))
   rival = timing_of(line, ticks)
-  prove hoist.leads[older][newer] * rival.parts
-    == (a.end - a.start + line.empty_times[a.to][b.from]) * ticks.denominator
-  prove hoist.leads[newer][older] * rival.parts
-    == (b.end - b.start + line.empty_times[b.to][a.from]) * ticks.denominator
   prove rival.starts[older] == a.start * ticks.denominator
     and rival.starts[newer] == b.start * ticks.denominator
 }

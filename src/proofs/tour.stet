@@ -52,13 +52,6 @@ spec fn Tour.is_filled_by(self, rival: Rival, hoist: Hoist, slot: Int) -> Bool {
     and rival.starts[next] + hoist.leads[next][b.move] * rival.parts <= time_of(b, rival)
 }
 
-proof fn tour_fits_cycle(tour: Tour, rival: Rival, hoist: Hoist) {
-  require tour.is_followed_by(rival, hoist)
-  claim tour.length() * rival.parts <= rival.cycle
-
-  prove delay_at(tour.stops[0], rival) <= delay_at(tour.stops[tour.stops.size - 1], rival)
-}
-
 // The next move comes after the first stop and before the last, and never during one.
 proof fn next_move_has_a_slot(tour: Tour, rival: Rival, hoist: Hoist, from: Size) {
   spec next = tour.stops.size - 1
@@ -72,7 +65,6 @@ proof fn next_move_has_a_slot(tour: Tour, rival: Rival, hoist: Hoist, from: Size
   claim any slot in 0..next { tour.is_filled_by(rival, hoist, slot) }
 
   stop = tour.stops[from + 1]
-  prove hoist.soaks_properly(rival, next - 1)
   prove hoist.takes_turns(rival, next, stop.move, stop.lap)
   if not tour.is_filled_by(rival, hoist, from) {
     next_move_has_a_slot(tour, rival, hoist, from + 1)
@@ -97,13 +89,8 @@ proof fn soak_bounds_slot(tour: Tour, rival: Rival, hoist: Hoist, limit: Int, sl
   prove delay_at(tour.stops[0], rival) <= delay_at(tour.stops[slot], rival)
   prove delay_at(tour.stops[slot + 1], rival) <= delay_at(tour.stops[next], rival)
   (b, soak) = (tour.stops[slot + 1], hoist.soaks[next - 1])
-  needed =
-    hoist.leads[next - 1][next] + soak.least + hoist.leads[next][b.move] + tour.length() - b.offset
-  prove time_of(tour.stops[next], rival) == rival.starts[next - 1] + rival.cycle
   prove time_of(b, rival) + (tour.length() - b.offset) * rival.parts
     <= rival.starts[next - 1] + rival.cycle
-  prove rival.starts[next] + hoist.leads[next][b.move] * rival.parts <= time_of(b, rival)
-  prove needed * rival.parts <= limit * rival.parts
 }
 
 // The old stops keep their order, and all their delays change by the same amount.
@@ -132,19 +119,12 @@ proof fn extension_keeps_pace(stops: [Stop], tour: Tour, rival: Rival, hoist: Ho
   spare = rival.cycle - tour.length() * rival.parts
   prove keeps_pace(rival, tour.stops) and 0 <= slot < next
   prove delay_at(tour.stops[next], rival) == delay_at(tour.stops[0], rival) + spare
-  prove delay_at(stops[0], rival) <= delay_at(tour.stops[slot + 1], rival) - moved
-  prove delay_at(tour.stops[slot], rival) + spare - moved <= delay_at(stops[next + 1], rival)
   prove every at in 1..=next - slot {
     delay_at(stops[at], rival) == delay_at(tour.stops[slot + at], rival) - moved
   }
 
   prove every at in next - slot + 1..=next {
     delay_at(stops[at], rival) == delay_at(tour.stops[slot + at - next], rival) + spare - moved
-  }
-
-  prove every at in 1..=next { delay_at(stops[0], rival) <= delay_at(stops[at], rival) }
-  prove every at in 0..=next {
-    delay_at(stops[at], rival) <= delay_at(stops[next + 1], rival)
   }
 }
 
@@ -189,10 +169,6 @@ proof fn slot_adds_its_detour(tour: Tour, rival: Rival, hoist: Hoist, limit: Int
   claim any longer: Tour { adds_detour(longer, tour, rival, hoist, limit) }
 
   soak_bounds_slot(tour, rival, hoist, limit, slot)
-  prove is_round_trip(tour.stops, hoist) and slot + 1 < tour.stops.size <= hoist.leads.size
-  prove every stop in tour.stops {
-    stop.move < hoist.leads.size and 0 <= stop.lap <= max_moves and 0 <= stop.offset <= 1 << 58
-  }
 
   prove adds_detour(tour.extended(hoist, slot), tour, rival, hoist, limit)
 }
