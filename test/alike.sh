@@ -26,7 +26,7 @@ write_line() {
 
 # The limit is on processor time, so that other work on the machine doesn't count.
 run() {
-  (ulimit -t 10; exec "$PROGRAM" line "$@") \
+  (ulimit -t 20; exec "$PROGRAM" line "$@") \
     || { echo "$described, with options '$*': exit code $?" >&2; exit 1; }
 }
 

@@ -3,18 +3,18 @@
 # orders of their moves nearly fit, so they're the hardest for the search.
 set -eu
 
-# Writes a row of 20 tanks, with moves of $1 and $2 of empty travel from each station to the next.
-# Each soak is at least $3, and may run 25% longer.
+# Writes a row of $4 tanks, or 20, with moves of $1 and $2 of empty travel from each station to the
+# next. Each soak is at least $3, and may run 25% longer.
 write_line() {
-  awk -v move="$1" -v hop="$2" -v soak="$3" 'BEGIN {
+  awk -v move="$1" -v hop="$2" -v soak="$3" -v tanks="${4:-20}" 'BEGIN {
     print "load S0"
-    for (i = 1; i <= 20; i++) print "move " move "\nsoak S" i, soak, "to", soak * 1.25
-    print "move " move "\nunload S21"
-    for (i = 0; i <= 21; i++) names = names " S" i
+    for (i = 1; i <= tanks; i++) print "move " move "\nsoak S" i, soak, "to", soak * 1.25
+    print "move " move "\nunload S" tanks + 1
+    for (i = 0; i <= tanks + 1; i++) names = names " S" i
     print "empty" names
-    for (i = 0; i <= 21; i++) {
+    for (i = 0; i <= tanks + 1; i++) {
       row = "S" i
-      for (j = 0; j <= 21; j++) row = row " " hop * (i < j ? j - i : i - j)
+      for (j = 0; j <= tanks + 1; j++) row = row " " hop * (i < j ? j - i : i - j)
       print row
     }
   }' > line
@@ -61,3 +61,8 @@ check 5 'Cycle to set: 480' 3216254487 --step 60
 write_line 20 1 400
 check 2 'Shortest cycle: 479' 1022079817
 check 5 'An interval of 550 is forbidden.' 271406770 --interval 550
+
+# This is the longest line whose orders are tried. Its 64 moves fill the whole cycle.
+write_line 20 0 1200 63
+(ulimit -t 2; exec "$PROGRAM" line) > out
+grep -qx 'Shortest cycle: 1280' out
