@@ -184,7 +184,7 @@ common denominator below 2^63 when they're counted in millionths.
 ## What's only tested
 
 - That the search ends, and that its soaks pass the check above. On generated lines, its choice is
-  compared with trying every choice on a grid.
+  compared with trying every choice on a grid. Busy lines of 20 tanks are timed, with each option.
 - Splitting the file into words, refusing a comment that could hide a row, handing what was read to
   the solver, and the exit code.
 - Printing: the wording, the layout, and that every value appears in its right place. This includes
@@ -205,25 +205,56 @@ With fixed soaks, a line of 1,000 tanks takes about a second. A hoist that's nea
 longer, because it leaves so many ranges: 400 such tanks gave 5 million, in 20 seconds and 700 MB.
 
 Choosing soaks is a search that never settles for less than the best, so its time varies widely.
-These times are for generated lines with a window on every soak, soaks of 20 to 1,200, and hoists from
-quick to slow. Each run had one core.
+It's hardest when the soaks are alike and the hoist's moves nearly fill the cycle, since a great many
+orders of the moves nearly fit. These lines are rows of 20 like tanks, whose soaks may run 25% longer.
+The hop is the empty travel from one station to the next.
 
-| Soaks | Each may | Lines | Median | 9 in 10 within | Over 3 s | Slowest |
+| Move | Hop | Soak | Shortest cycle | No option | With an option |
+|-|-|-|-|-|-|
+| 25 | 1 | 470 to 587.5 | 584 | 3 ms | `--step 5`: 4 ms |
+| 12 | 0.5 | 210 to 262.5 | 281.5 | 6 ms | `--step 1`: 4 ms |
+| 20 | 0 | 280 to 350 | 420 | 4 ms | `--interval 420`: 2 ms |
+| 25 | 0.5 | 400 to 500 | 586.5 | 1.3 s | `--interval 586`: 0.6 s |
+| 20 | 0.5 | 360 to 450 | 449.5 | 6 ms | `--interval 480` or `--step 60`: 0.4 s |
+| 20 | 0.5 | 350 to 437.5 | 449.5 | 4 ms | `--interval 480` or `--step 60`: 0.6 s |
+| 20 | 1 | 400 to 500 | 479 | 3 ms | `--interval 550`: 1.2 s |
+
+The next table is for generated lines with a window on every soak. *Alike* lines are rows like those
+above, with soaks of 12 to 20 moves' length that differ by up to 30. *Varied* lines have soaks of 20 to
+1,200 and hoists from quick to slow, and some return to a tank. Each line was asked about one interval,
+from 3% below its shortest cycle (if that was found) to 25% above, and one step of 1, 5, 10 or 60.
+Each run had one core.
+
+| Soaks, and how long each may run | Option | Lines | Median | 9 in 10 within | Over 3 s | Slowest |
 |-|-|-|-|-|-|-|
-| 12 | double | 1,000 | 1 ms | 12 ms | 0 | 1.5 s |
-| 20 | run 25% longer | 1,000 | 3 ms | 59 ms | 3 | 12 s |
-| 12 | run 10 times as long | 40 | 2 ms | 1.1 s | 3 | 2 stopped at 20 s |
-| 16 | double | 40 | 7 ms | 1.6 s | 2 | 2 stopped at 20 s |
-| 30 | run 25% longer | 40 | 19 ms | 4.9 s | 4 | 2 stopped at 20 s |
-| 20 | double | 40 | 8 ms | over 20 s | 8 | 5 stopped at 20 s |
+| 20 alike, 25% longer | none | 400 | 38 ms | 0.9 s | 0 | 2.4 s |
+| | `--interval` | 400 | 4 ms | 0.2 s | 0 | 1.6 s |
+| | `--step` | 400 | 81 ms | 1.2 s | 5 | 3.7 s |
+| 20 varied, 25% longer | none | 1,000 | 2 ms | 21 ms | 0 | 1.8 s |
+| | `--interval` | 1,000 | 1 ms | 6 ms | 0 | 0.7 s |
+| | `--step` | 1,000 | 2 ms | 25 ms | 0 | 1.7 s |
+| 12 varied, double | none | 1,000 | 1 ms | 5 ms | 0 | 83 ms |
+| | `--interval` | 1,000 | 1 ms | 3 ms | 0 | 34 ms |
+| | `--step` | 1,000 | 1 ms | 7 ms | 0 | 0.1 s |
+| 12 varied, 10 times | none | 40 | 2 ms | 5 ms | 0 | 0.1 s |
+| | `--interval` | 40 | 2 ms | 5 ms | 0 | 18 ms |
+| | `--step` | 40 | 2 ms | 9 ms | 0 | 0.3 s |
+| 16 varied, double | none | 40 | 2 ms | 58 ms | 0 | 0.4 s |
+| | `--interval` | 40 | 2 ms | 8 ms | 0 | 29 ms |
+| | `--step` | 40 | 2 ms | 61 ms | 0 | 0.4 s |
+| 30 varied, 25% longer | none | 40 | 37 ms | 4.0 s | 5 | 1 stopped at 20 s |
+| | `--interval` | 39 | 2 ms | 0.2 s | 0 | 1.4 s |
+| | `--step` | 40 | 42 ms | 5.8 s | 5 | 1 stopped at 20 s |
+| 20 varied, double | none | 40 | 7 ms | 1.9 s | 3 | 1 stopped at 20 s |
+| | `--interval` | 39 | 2 ms | 0.8 s | 1 | 1 stopped at 20 s |
+| | `--step` | 40 | 11 ms | 4.1 s | 4 | 2 stopped at 20 s |
 
-It gets slow beyond the first two rows, and when the hoist's moves fill nearly the whole cycle. The
-three slow lines of the second row have moves of about 20, soaks of 200 to 330 and almost no empty
-travel, so a great many orders of the moves nearly fit. On 200 lines from the first two rows,
-`--interval` took at most 0.2 s. On a very long line even one window can be slow: one line of 1,000
-tanks took 4 s, and one of 700 was stopped at 25 s.
+So it can still be slow with 30 soaks, or with 20 wide windows. A line that's instant with no option
+may take longer with `--interval`, because more orders fit a longer cycle.
 
-`--step` adds no time with fixed soaks. With windows it adds a second search, which doesn't try each
-step in turn, however fine they are. On 2,000 lines like those of the first two rows, steps from
-0.000001 to 500 added about a quarter or less to the total time. A line that took over half a second
-took at most 2.3 times as long, and one quicker line went from 0.12 s to 0.86 s.
+A line of more than 63 soaks gets a simpler search, which is slow if the hoist is busy. On a very long
+line even one window can be slow: 1,000 like tanks took 5 s, and 700 uneven ones were stopped at 40 s.
+
+`--step` adds no time with fixed soaks. With windows, if the shortest cycle rounded up is permitted,
+it takes about as long as a run with no option and one with `--interval` at that cycle. If not, it goes
+on to a third search, which doesn't try each step in turn, however fine they are.
