@@ -1176,3 +1176,216 @@ test "a busy line of like tanks gets the best soaks" with scenarios {
         + "439 439 370.5 439 439 411.5 439 439 381.5 439"
   })
 }
+
+// The route returns to Rinse and to its dock, and a trip back takes twice as long.
+const round_trip = """
+  load Dock
+  move 5
+  soak Clean 40
+  move 5
+  soak Rinse 10
+  move 5
+  soak Etch 55
+  move 6
+  soak Rinse 15
+  move 9
+  unload Dock
+  empty Dock Clean Rinse Etch
+  Dock 0 1 2 3
+  Clean 2 0 1 2
+  Rinse 4 2 0 1
+  Etch 6 4 2 0
+  """
+
+test "a route may return to a tank and to its dock, with slower trips back" with scenarios {
+  with_tool(() => {
+    expect run_command("", input: round_trip) == CommandResult {
+      stdout: """
+        Permitted intervals:
+          106 to 113
+          130 to 135
+          150 or more
+
+        Shortest cycle: 106
+
+        The hoist repeats this every 106. Basket n enters at 0, and n-1 a cycle before.
+          Start  End  Basket  Hoist
+          0      5    n       move 1 (Dock to Clean)
+          5      7            empty (Clean to Etch)
+          7      14           wait at Etch
+          14     20   n-1     move 4 (Etch to Rinse)
+          20     35           wait at Rinse
+          35     44   n-1     move 5 (Rinse to Dock)
+          44     45           empty (Dock to Clean)
+          45     50   n       move 2 (Clean to Rinse)
+          50     60           wait at Rinse
+          60     65   n       move 3 (Rinse to Etch)
+          65     71           empty (Etch to Dock)
+          71     106          wait at Dock
+
+        """,
+    }
+  })
+}
+
+test "a clash in a shared tank may be at a fraction" with scenarios {
+  with_tool(() => {
+    expect run_command("-i 199/3", input: round_trip) == forbidden("""
+      An interval of 66 1/3 is forbidden.
+      Baskets 1 and 2 enter 1 cycle apart, at 0 and 66 1/3.
+        Basket 1: soak 4 (Rinse) from 126 to 141
+        Basket 2: soak 2 (Rinse) from 116 1/3 to 126 1/3
+      Rinse would hold both baskets at once.
+      """)
+  })
+}
+
+test "the last interval counts" with scenarios {
+  with_tool(() => {
+    expect run_command("--interval 1 --interval 113", input: round_trip) == CommandResult {
+      stdout: """
+        An interval of 113 is permitted.
+
+        The hoist repeats this every 113. Basket n enters at 0, and n-1 a cycle before.
+          Start  End  Basket  Hoist
+          0      5    n       move 1 (Dock to Clean)
+          5      7            empty (Clean to Etch)
+          7      13   n-1     move 4 (Etch to Rinse)
+          13     28           wait at Rinse
+          28     37   n-1     move 5 (Rinse to Dock)
+          37     38           empty (Dock to Clean)
+          38     45           wait at Clean
+          45     50   n       move 2 (Clean to Rinse)
+          50     60           wait at Rinse
+          60     65   n       move 3 (Rinse to Etch)
+          65     71           empty (Etch to Dock)
+          71     113          wait at Dock
+
+        """,
+    }
+  })
+}
+
+test "a window with no room still gets the table of soaks, and a soak may be 0" with scenarios {
+  input = """
+    load In
+    move 4
+    soak Dip 0
+    move 4
+    soak Rinse 30 to 30
+    move 4
+    unload Out
+    empty In Dip Rinse Out
+    In 0 1 2 3
+    Dip 1 0 1 2
+    Rinse 2 1 0 1
+    Out 3 2 1 0
+    """
+  with_tool(() => {
+    expect run_command("", input: input) == CommandResult {
+      stdout: """
+        Chosen soaks:
+          Soak  Tank   Least  Most  Chosen
+          1     Dip    0      0     0
+          2     Rinse  30     30    30
+
+        Permitted intervals with these soaks:
+          45 or more
+
+        Shortest cycle: 45
+
+        The hoist repeats this every 45. Basket n enters at 0, and n-1 a cycle before.
+          Start  End  Basket  Hoist
+          0      4    n       move 1 (In to Dip)
+          4      8    n       move 2 (Dip to Rinse)
+          8      38           wait at Rinse
+          38     42   n       move 3 (Rinse to Out)
+          42     45           empty (Out to In)
+
+        """,
+    }
+  })
+}
+
+test "a route with no tanks gets a cycle to set" with scenarios {
+  input = """
+    load In
+    move 2.5
+    unload Out
+    empty In Out
+    In 0 1
+    Out 0.25 0
+    """
+  with_tool(() => {
+    expect run_command("--step 2", input: input) == CommandResult {
+      stdout: """
+        Shortest cycle: 2.75
+        Cycle to set: 4
+
+        The hoist repeats this every 4. Basket n enters at 0, and n-1 a cycle before.
+          Start  End   Basket  Hoist
+          0      2.5   n       move 1 (In to Out)
+          2.5    2.75          empty (Out to In)
+          2.75   4             wait at In
+
+        """,
+    }
+  })
+}
+
+test "a loaded move that beats the empty trip is bad input" with scenarios {
+  input = """
+    load Dock
+    move 3
+    soak Rinse 10
+    move 4
+    unload Dock
+    empty Dock Rinse
+    Dock 0 1
+    Rinse 9 0
+    """
+  with_tool(() => {
+    expect run_command("", input: input) == refused(
+      "line 8: empty travel from Rinse to Dock takes 9, but the hoist could get there in 4 by way of move 2"
+    )
+  })
+}
+
+// Four laps of 16 tanks, with a window on each soak in T8.
+fn four_laps(soak_40: Str) -> Text {
+  var text = "load Dock\n"
+  for soak in 1..=64 {
+    tank = (soak - 1) % 16 + 1
+    time = if soak == 40 { soak_40 } else if tank == 8 { "20 to 30" } else { "20" }
+    text.add("move 2\nsoak T{tank} {time}\n")
+  }
+
+  stations = List.filled_by(17, at => if at == 0 { "Dock" } else { "T{at}" })
+  "{text}move 2\nunload Dock\n{travel_table(stations, (_, _) => 1_000_000)}"
+}
+
+// The table of empty travel times, given the ticks from one station to another.
+fn travel_table(stations: [Text], ticks: fn(Int, Int) -> Int) -> Text {
+  var text = "empty {stations.join(" ")}\n"
+  for from, name in stations {
+    row = List.filled_by(stations.size, to => if to == from { 0 } else { ticks(from, to) })
+    text.add("{name} {row.map(time => model.written(time)).join(" ")}\n")
+  }
+
+  text
+}
+
+test "a line with too many moves for tours still gets its cycle to set" with scenarios {
+  var soaks = "Chosen soaks:\n  Soak  Tank  Least  Most  Chosen\n"
+  for soak in 1..=64 {
+    tank = (soak - 1) % 16 + 1
+    (most, chosen) = (if tank == 8 { 30 } else { 20 }, if soak == 40 { 21 } else { 20 })
+    soaks.add("  {"{soak}".pad_end(6)}{"T{tank}".pad_end(6)}20     {most}    {chosen}\n")
+  }
+
+  moves = model.timetable(line_file.parse(four_laps("21")).line, whole(280_000_000))
+  with_tool(() => {
+    expect run_command("--step 10", input: four_laps("20 to 30"))
+      == CommandResult { stdout: "Shortest cycle: 204.25\nCycle to set: 280\n\n{soaks}\n{moves}" }
+  })
+}
