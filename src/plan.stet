@@ -29,12 +29,9 @@ pub spec fn Plan.admits(self, rival: Rival) -> Bool {
 pub fn Plan.settle(edit self, limit: Fraction) -> Bool {
   claim @gaps == old @gaps and @timing.starts.size == old @timing.starts.size
   claim if result { @timing.exact().keeps_all(@gaps) }
-  claim @timing.interval() == (old @timing).interval()
-    or not limit.exact().is_below(@timing.exact().interval())
+  claim @timing.interval() == (old @timing).interval() or @timing.exact().has_cycle_within(limit)
   claim every rival: Rival {
-    if (old self).admits(rival) and not limit.exact().is_below(rival.interval()) {
-      result and @admits(rival)
-    }
+    if (old self).admits(rival) and rival.has_cycle_within(limit) { result and @admits(rival) }
   }
 
   loop {
@@ -46,9 +43,7 @@ pub fn Plan.settle(edit self, limit: Fraction) -> Bool {
 // Returns the plan with one more gap, settled.
 pub fn Plan.narrowed(take self, gap: Gap, limit: Fraction) -> Plan? {
   claim every rival: Rival {
-    if (old self).admits(rival)
-        and rival.keeps(gap)
-        and not limit.exact().is_below(rival.interval()) {
+    if (old self).admits(rival) and rival.keeps(gap) and rival.has_cycle_within(limit) {
       result is some(plan) and plan.admits(rival)
     }
   }
@@ -136,15 +131,11 @@ fn joined(first: Gap, second: Gap) -> Gap {
 fn Plan.lengthen_cycle(edit self, round: Gap, limit: Fraction) -> Bool {
   require round.from == round.to
   claim @gaps == old @gaps and @timing.starts.size == old @timing.starts.size
-  claim if result {
-    not limit.exact().is_below(@timing.exact().interval())
-  } else {
-    self == old self
-  }
+  claim if result { @timing.exact().has_cycle_within(limit) } else { self == old self }
 
   claim every rival: Rival {
     if (old self).admits(rival) and rival.keeps(round) {
-      if result { @admits(rival) } else { limit.exact().is_below(rival.interval()) }
+      if result { @admits(rival) } else { not rival.has_cycle_within(limit) }
     }
   } by {
     loop_bounds_cycle((old @timing).exact(), rival, round)

@@ -52,7 +52,7 @@ pub spec fn is_candidate(
 
   problem.is_solved_by(rival)
     and not rival.interval().is_below(shortest.exact())
-    and not longest.exact().is_below(rival.interval())
+    and rival.has_cycle_within(longest)
 }
 
 // Looks at every cycle from `shortest`, which has to suit the step, to `longest`. The claim says
@@ -159,7 +159,7 @@ fn plan_for(problem: Problem, hoist: Hoist, draft: Draft, limit: Fraction) -> Pl
   claim every rival: Rival {
     if problem.is_solved_by(rival)
         and draft.admits(rival, hoist)
-        and not limit.exact().is_below(rival.interval()) {
+        and rival.has_cycle_within(limit) {
       result is some(plan) and plan.admits(rival)
     }
   } by {
@@ -187,7 +187,7 @@ fn extend(
   claim every rival: Rival {
     if problem.is_solved_by(rival)
         and draft.admits(rival, hoist)
-        and not longest.exact().is_below(rival.interval()) {
+        and rival.has_cycle_within(longest) {
       is_matched(rival, found) or any next in result { next.admits(rival, hoist) }
     }
   } by {
@@ -223,7 +223,7 @@ fn exhaust(
   claim every rival: Rival {
     if problem.is_solved_by(rival)
         and (old root).admits(rival)
-        and not longest.exact().is_below(rival.interval()) {
+        and rival.has_cycle_within(longest) {
       is_matched(rival, found)
     }
   }
@@ -233,7 +233,7 @@ fn exhaust(
     invariant every rival: Rival {
       if problem.is_solved_by(rival)
           and (old root).admits(rival)
-          and not longest.exact().is_below(rival.interval()) {
+          and rival.has_cycle_within(longest) {
         is_matched(rival, found) or any plan in open { plan.admits(rival) }
       }
     }
@@ -264,7 +264,7 @@ fn explore(
   claim every rival: Rival {
     if problem.is_solved_by(rival)
         and (old plan).admits(rival)
-        and not longest.exact().is_below(rival.interval()) {
+        and rival.has_cycle_within(longest) {
       is_matched(rival, found) or any next in result { next.admits(rival) }
     }
   }
@@ -303,9 +303,7 @@ fn find_broken(rules: [Rule], order: [Size], timing: Timing) -> (Size, Positive)
 // Returns a plan for each workable way to obey the rule, with the more promising one last.
 fn split(take plan: Plan, rule: Rule, apart: Positive, limit: Fraction) -> List<Plan> {
   claim every rival: Rival {
-    if (old plan).admits(rival)
-        and rule.is_obeyed_by(rival)
-        and not limit.exact().is_below(rival.interval()) {
+    if (old plan).admits(rival) and rule.is_obeyed_by(rival) and rival.has_cycle_within(limit) {
       any next in result { next.admits(rival) }
     }
   }
@@ -321,8 +319,8 @@ fn split(take plan: Plan, rule: Rule, apart: Positive, limit: Fraction) -> List<
 
 proof fn within_ceiling(rival: Rival, limit: Fraction) {
   claim every ticks: Int {
-    if not limit.exact().is_below(rival.interval()) and not exactly(ticks).is_below(limit.exact()) {
-      rival.has_cycle_within(ticks)
+    if rival.has_cycle_within(limit) and not exactly(ticks).is_below(limit.exact()) {
+      rival.has_cycle_within_ticks(ticks)
     }
   }
 }

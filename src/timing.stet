@@ -14,7 +14,11 @@ pub spec fn Timing.exact(self) -> Rival { Rival { parts: @parts, cycle: @cycle, 
 
 pub spec fn Rival.interval(self) -> Rational { Rational { numerator: @cycle, denominator: @parts } }
 
-pub spec fn Rival.has_cycle_within(self, ticks: Int) -> Bool { @cycle <= ticks * @parts }
+pub spec fn Rival.has_cycle_within(self, limit: Fraction) -> Bool {
+  not limit.exact().is_below(@interval())
+}
+
+pub spec fn Rival.has_cycle_within_ticks(self, ticks: Int) -> Bool { @cycle <= ticks * @parts }
 
 pub spec fn Rival.start(self, move: Int) -> Rational {
   require 0 <= move < @starts.size

@@ -107,7 +107,7 @@ fn Hoist.least_cycle(self, newest: Size, length: Int, limit: Int) -> Int {
   claim every rival: Rival {
     every tour: Tour {
       if tour.is_followed_by(rival, self)
-          and rival.has_cycle_within(limit)
+          and rival.has_cycle_within_ticks(limit)
           and tour.stops.size == newest + 2
           and length <= tour.length() {
         result * rival.parts <= rival.cycle
@@ -166,7 +166,7 @@ pub fn Tour.is_complete(self, hoist: Hoist) -> Bool { @newest() == hoist.soaks.s
 // No cycle up to `limit` is shorter than this, if it keeps the order.
 pub fn Tour.least_cycle(self, hoist: Hoist, limit: Int) -> Int {
   claim every rival: Rival {
-    if @is_followed_by(rival, hoist) and rival.has_cycle_within(limit) {
+    if @is_followed_by(rival, hoist) and rival.has_cycle_within_ticks(limit) {
       result * rival.parts <= rival.cycle
     }
   }
@@ -177,7 +177,9 @@ pub fn Tour.least_cycle(self, hoist: Hoist, limit: Int) -> Int {
 // The gap from each stop to the next, and then one that holds the cycle to its least.
 pub fn Tour.gaps(self, hoist: Hoist, limit: Int) -> List<Gap> {
   claim every rival: Rival {
-    if @is_followed_by(rival, hoist) and rival.has_cycle_within(limit) { rival.keeps_all(result) }
+    if @is_followed_by(rival, hoist) and rival.has_cycle_within_ticks(limit) {
+      rival.keeps_all(result)
+    }
   }
 
   var gaps = List.filled_by(@stops.size - 1, at => gap_between(@stops[at], @stops[at + 1]))
@@ -193,7 +195,7 @@ fn gap_between(a: Stop, b: Stop) -> Gap {
 pub fn Tour.extensions(self, hoist: Hoist, limit: Int) -> List<Tour> {
   require not @is_complete(hoist)
   claim every rival: Rival {
-    if @is_followed_by(rival, hoist) and rival.has_cycle_within(limit) {
+    if @is_followed_by(rival, hoist) and rival.has_cycle_within_ticks(limit) {
       any tour in result { tour.is_followed_by(rival, hoist) }
     }
   } by {
@@ -204,7 +206,7 @@ pub fn Tour.extensions(self, hoist: Hoist, limit: Int) -> List<Tour> {
   for slot in 0..@stops.size - 1 {
     invariant every rival: Rival {
       every done in 0..slot {
-        if @is_filled_by(rival, hoist, done) and rival.has_cycle_within(limit) {
+        if @is_filled_by(rival, hoist, done) and rival.has_cycle_within_ticks(limit) {
           any tour in tours { tour.is_followed_by(rival, hoist) }
         }
       }
@@ -222,7 +224,7 @@ pub fn Tour.extensions(self, hoist: Hoist, limit: Int) -> List<Tour> {
 // and those after it within the rest of the cycle.
 fn Tour.has_room(self, hoist: Hoist, slot: Size, limit: Int) -> Bool {
   claim every rival: Rival {
-    if @is_filled_by(rival, hoist, slot) and rival.has_cycle_within(limit) { result }
+    if @is_filled_by(rival, hoist, slot) and rival.has_cycle_within_ticks(limit) { result }
   } by {
     soak_bounds_slot(self, rival, hoist, limit, slot)
   }

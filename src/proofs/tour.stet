@@ -74,7 +74,7 @@ proof fn next_move_has_a_slot(tour: Tour, rival: Rival, hoist: Hoist, from: Size
 proof fn soak_bounds_slot(tour: Tour, rival: Rival, hoist: Hoist, limit: Int, slot: Size) {
   spec next = tour.stops.size - 1
 
-  require tour.is_filled_by(rival, hoist, slot), rival.has_cycle_within(limit)
+  require tour.is_filled_by(rival, hoist, slot), rival.has_cycle_within_ticks(limit)
 
   claim tour.stops[slot].offset + hoist.leads[tour.stops[slot].move][next]
     <= hoist.leads[next - 1][next] + hoist.soaks[next - 1].most
@@ -138,7 +138,7 @@ proof fn next_move_adds_its_detour(tour: Tour, rival: Rival, hoist: Hoist, limit
   spec newest = tour.stops.size - 2
 
   require tour.is_followed_by(rival, hoist),
-    rival.has_cycle_within(limit),
+    rival.has_cycle_within_ticks(limit),
     newest < hoist.soaks.size
 
   claim any longer: Tour { adds_detour(longer, tour, rival, hoist, limit) }
@@ -165,7 +165,7 @@ spec fn adds_detour(longer: Tour, tour: Tour, rival: Rival, hoist: Hoist, limit:
 }
 
 proof fn slot_adds_its_detour(tour: Tour, rival: Rival, hoist: Hoist, limit: Int, slot: Size) {
-  require tour.is_filled_by(rival, hoist, slot), rival.has_cycle_within(limit)
+  require tour.is_filled_by(rival, hoist, slot), rival.has_cycle_within_ticks(limit)
   claim any longer: Tour { adds_detour(longer, tour, rival, hoist, limit) }
 
   soak_bounds_slot(tour, rival, hoist, limit, slot)
