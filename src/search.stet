@@ -55,6 +55,27 @@ pub spec fn is_candidate(
     and rival.has_cycle_within(longest)
 }
 
+// What the search carries from one plan, draft or band to the next.
+type Search {
+  problem: read Problem,
+  longest: Fraction,       // of the cycles that it's looking at now
+  rule_order: List<Size>,  // It looks for a broken rule in this order.
+  found: Timing? = none,   // the best so far
+}
+
+// The rival is a solution, and its cycle isn't too long for now.
+spec fn Search.wants(self, rival: Rival) -> Bool {
+  @problem.is_solved_by(rival) and rival.has_cycle_within(@longest)
+}
+
+// The longest cycle that's still worth looking at.
+fn Search.limit(self) -> Fraction { @found?.interval() else @longest }
+
+// Nothing that starts from this timing can beat what's been found.
+fn Search.is_hopeless(self, bound: Timing) -> Bool {
+  @found is some(timing) and not bound.is_better_than(timing)
+}
+
 // Looks at every cycle from `shortest`, which has to suit the step, to `longest`. The claim says
 // that it misses nothing better, and it's for the caller to check what it finds.
 pub fn best(problem: Problem, shortest: Fraction, longest: Fraction) -> Timing? {
@@ -62,16 +83,17 @@ pub fn best(problem: Problem, shortest: Fraction, longest: Fraction) -> Timing? 
     if is_candidate(rival, problem, shortest, longest) { is_matched(rival, result) }
   }
 
-  var order = List.filled_by(problem.rules.size, rule => Size(rule))
-  var from = shortest, found: Timing? = none
+  rule_order = List.filled_by(problem.rules.size, rule => Size(rule))
+  var search = Search { problem, longest, rule_order }, from = shortest
   if problem.hoist is some(hoist) {
     // Far more orders fit a cycle that's a little longer, so the busy cycles are taken in narrow
     // bands, shortest first. They end where the hoist has a third of its time to spare.
     load = Tour(hoist).least_cycle(hoist, Int(longest.ceiling()))
     while from.floor() < load + load / 2 {
+      invariant search.problem == problem
       invariant every rival: Rival {
         if is_candidate(rival, problem, shortest, longest) {
-          is_matched(rival, found) or not rival.interval().is_below(from.exact())
+          is_matched(rival, search.found) or not rival.interval().is_below(from.exact())
         }
       }
 
@@ -79,9 +101,9 @@ pub fn best(problem: Problem, shortest: Fraction, longest: Fraction) -> Timing? 
       end = edge - edge % (problem.step else 1)
       is_last = not whole(end).is_below(longest)
       to = if is_last { longest } else { whole(end) }
-      search_band(problem, hoist, from, to, edit found, edit order)
+      search.cover_band(from, to)
       prove every rival: Rival {
-        if is_candidate(rival, problem, shortest, longest) and not is_matched(rival, found) {
+        if is_candidate(rival, problem, shortest, longest) and not is_matched(rival, search.found) {
           not is_last and not rival.interval().is_below(exactly(end + (problem.step else 0)))
         }
       } by {
@@ -92,154 +114,136 @@ pub fn best(problem: Problem, shortest: Fraction, longest: Fraction) -> Timing? 
       }
 
       from = whole(end + (problem.step else 0))
-      if is_last or longest.is_below(from) { return found }
+      if is_last or longest.is_below(from) { return search.found }
     }
   }
 
+  search.longest = longest
   start = unsettled(from, problem.move_count)
   var root = Plan { gaps: problem.gaps, timing: start, step: problem.step }
-  if root.settle(longest) { exhaust(problem, root, longest, edit found, edit order) }
-  found
-}
-
-// A tour, and a timing that's no later than any that keeps its order.
-data Draft { tour: Tour, timing: Timing }
-
-// The draft hasn't ruled this rival out.
-spec fn Draft.admits(self, rival: Rival, hoist: Hoist) -> Bool {
-  opaque
-
-  @tour.is_followed_by(rival, hoist) and is_no_later(@timing.exact(), rival)
+  if root.settle(longest) { search.exhaust(root) }
+  search.found
 }
 
 // Each way of searching is slow on some lines that the other finds easy, so they take turns and
 // share what they find. Each covers the whole band, so it's over when either runs out.
-fn search_band(
-  problem: Problem,
-  hoist: Hoist,
-  shortest: Fraction,
-  longest: Fraction,
-  edit found: Timing?,
-  edit order: List<Size>,
-) {
-  proved require problem.hoist == hoist
+fn Search.cover_band(edit self, shortest: Fraction, longest: Fraction) {
   claim every rival: Rival {
-    if is_matched(rival, old found) or is_candidate(rival, problem, shortest, longest) {
-      is_matched(rival, found)
+    if is_matched(rival, old @found) or is_candidate(rival, @problem, shortest, longest) {
+      is_matched(rival, @found)
     }
   }
 
-  first = Draft { tour: Tour(hoist), timing: unsettled(shortest, problem.move_count) }
-  root = plan_for(problem, hoist, first, longest) else return
+  @longest = longest
+  first = Draft(@problem, shortest)
+  root = first.plan(@problem, longest) else return
   var plans: List<Plan> = [root], drafts: List<Draft> = [first], turn = 0
   while not plans.is_empty() and not drafts.is_empty() {
     invariant every rival: Rival {
-      if is_candidate(rival, problem, shortest, longest) {
-        is_matched(rival, found)
+      if is_candidate(rival, @problem, shortest, longest) {
+        is_matched(rival, @found)
           or (any plan in plans { plan.admits(rival) }
-            and any draft in drafts { draft.admits(rival, hoist) })
+            and any draft in drafts { draft.admits(rival, @problem) })
       }
     }
 
     // A turn of either kind takes about as long. Drafts get two in three, as they usually win.
     if turn == 0 {
       next = plans.remove(plans.size - 1)
-      plans.append(explore(problem, next, longest, edit found, edit order))
+      plans.append(@explore(next))
     } else {
       next = drafts.remove(drafts.size - 1)
-      drafts.append(extend(problem, hoist, next, longest, edit found, edit order))
+      drafts.append(@extend(next))
     }
 
     turn = (turn + 1) % 3
   }
 }
 
-// Returns the settled plan that keeps a draft's order, if it has a cycle up to `limit`.
-fn plan_for(problem: Problem, hoist: Hoist, draft: Draft, limit: Fraction) -> Plan? {
+// A tour, and a timing that's no later than any that keeps its order.
+data Draft { tour: Tour, timing: Timing }
+
+// The draft hasn't ruled this rival out.
+spec fn Draft.admits(self, rival: Rival, problem: Problem) -> Bool {
+  opaque
+
+  problem.hoist is some(hoist)
+    and @tour.is_followed_by(rival, hoist)
+    and is_no_later(@timing.exact(), rival)
+}
+
+fn hoist_of(problem: Problem) -> read Hoist {
+  problem.hoist else panic("only a problem with a hoist has drafts")
+}
+
+// The first draft has just the first move, and rules out only the cycles below `shortest`.
+fn Draft.new(problem: Problem, shortest: Fraction) -> Draft {
+  Draft { tour: Tour(hoist_of(problem)), timing: unsettled(shortest, problem.move_count) }
+}
+
+// Returns the settled plan that keeps the draft's order, if it has a cycle up to `limit`.
+fn Draft.plan(self, problem: Problem, limit: Fraction) -> Plan? {
   claim every rival: Rival {
-    if problem.is_solved_by(rival)
-        and draft.admits(rival, hoist)
-        and rival.has_cycle_within(limit) {
+    if problem.is_solved_by(rival) and @admits(rival, problem) and rival.has_cycle_within(limit) {
       result is some(plan) and plan.admits(rival)
     }
   } by {
     within_ceiling(rival, limit)
   }
 
-  gaps = problem.gaps + draft.tour.gaps(hoist, Int(limit.ceiling()))
-  var plan = Plan { gaps, timing: draft.timing, step: problem.step }
+  gaps = problem.gaps + @tour.gaps(hoist_of(problem), Int(limit.ceiling()))
+  var plan = Plan { gaps, timing: @timing, step: problem.step }
   if plan.settle(limit) { plan } else { none }
 }
 
 // Drops a draft, or finishes it, or adds a move to it. Returns the drafts that replace it.
-fn extend(
-  problem: Problem,
-  hoist: Hoist,
-  draft: Draft,
-  longest: Fraction,
-  edit found: Timing?,
-  edit order: List<Size>,
-) -> List<Draft> {
+fn Search.extend(edit self, draft: Draft) -> List<Draft> {
   claim every rival: Rival {
-    if is_matched(rival, old found) { is_matched(rival, found) }
+    if is_matched(rival, old @found) { is_matched(rival, @found) }
   }
 
   claim every rival: Rival {
-    if problem.is_solved_by(rival)
-        and draft.admits(rival, hoist)
-        and rival.has_cycle_within(longest) {
-      is_matched(rival, found) or any next in result { next.admits(rival, hoist) }
+    if @wants(rival) and draft.admits(rival, @problem) {
+      is_matched(rival, @found) or any next in result { next.admits(rival, @problem) }
     }
   } by {
-    within_ceiling(rival, (old found)?.interval() else longest)
+    within_ceiling(rival, (old self).limit())
   }
 
-  proof timing_bounds_its_rivals(draft.timing, found)
-  if found is some(timing) and not draft.timing.is_better_than(timing) { return [] }
-  limit = found?.interval() else longest
-  plan = plan_for(problem, hoist, draft, limit) else return []
-  if draft.tour.is_complete(hoist) {
+  proof timing_bounds_its_rivals(draft.timing, @found)
+  if @is_hopeless(draft.timing) { return [] }
+  limit = @limit()
+  plan = draft.plan(@problem, limit) else return []
+  if draft.tour.is_complete(hoist_of(@problem)) {
     // A route that returns to a tank may still break that tank's rule.
-    exhaust(problem, plan, longest, edit found, edit order)
+    @exhaust(plan)
     return []
   }
 
-  tours = draft.tour.extensions(hoist, Int(limit.ceiling()))
+  tours = draft.tour.extensions(hoist_of(@problem), Int(limit.ceiling()))
   tours.map(tour => Draft { tour, timing: plan.timing })
 }
 
 // Explores a plan, and all that it splits into.
-fn exhaust(
-  problem: Problem,
-  take root: Plan,
-  longest: Fraction,
-  edit found: Timing?,
-  edit order: List<Size>,
-) {
+fn Search.exhaust(edit self, take root: Plan) {
   claim every rival: Rival {
-    if is_matched(rival, old found) { is_matched(rival, found) }
+    if is_matched(rival, old @found) { is_matched(rival, @found) }
   }
 
   claim every rival: Rival {
-    if problem.is_solved_by(rival)
-        and (old root).admits(rival)
-        and rival.has_cycle_within(longest) {
-      is_matched(rival, found)
-    }
+    if @wants(rival) and (old root).admits(rival) { is_matched(rival, @found) }
   }
 
   var open: List<Plan> = [root]
   while not open.is_empty() {
     invariant every rival: Rival {
-      if problem.is_solved_by(rival)
-          and (old root).admits(rival)
-          and rival.has_cycle_within(longest) {
-        is_matched(rival, found) or any plan in open { plan.admits(rival) }
+      if @wants(rival) and (old root).admits(rival) {
+        is_matched(rival, @found) or any plan in open { plan.admits(rival) }
       }
     }
 
     next = open.remove(open.size - 1)
-    open.append(explore(problem, next, longest, edit found, edit order))
+    open.append(@explore(next))
   }
 }
 
@@ -250,47 +254,39 @@ pub spec fn is_matched(rival: Rival, found: Timing?) -> Bool {
 }
 
 // Drops a plan, or takes it as the best so far, or splits it. Returns the plans that replace it.
-fn explore(
-  problem: Problem,
-  take plan: Plan,
-  longest: Fraction,
-  edit found: Timing?,
-  edit order: List<Size>,
-) -> List<Plan> {
+fn Search.explore(edit self, take plan: Plan) -> List<Plan> {
   claim every rival: Rival {
-    if is_matched(rival, old found) { is_matched(rival, found) }
+    if is_matched(rival, old @found) { is_matched(rival, @found) }
   }
 
   claim every rival: Rival {
-    if problem.is_solved_by(rival)
-        and (old plan).admits(rival)
-        and rival.has_cycle_within(longest) {
-      is_matched(rival, found) or any next in result { next.admits(rival) }
+    if @wants(rival) and (old plan).admits(rival) {
+      is_matched(rival, @found) or any next in result { next.admits(rival) }
     }
   }
 
-  proof timing_bounds_its_rivals(plan.timing, found)
-  if found is some(timing) and not plan.timing.is_better_than(timing) { return [] }
-  (at, apart) = find_broken(problem.rules, order, plan.timing) else {
-    found = plan.timing
+  proof timing_bounds_its_rivals(plan.timing, @found)
+  if @is_hopeless(plan.timing) { return [] }
+  (at, apart) = @find_broken(plan.timing) else {
+    @found = plan.timing
     return []
   }
 
-  plans = split(plan, problem.rules[order[at]], apart, found?.interval() else longest)
+  plans = split(plan, @problem.rules[@rule_order[at]], apart, @limit())
 
   // A rule that ends one plan tends to end others, so it moves halfway to the front.
   if plans.is_empty() {
-    rule = order.remove(at)
-    order.insert(at / 2, rule)
+    rule = @rule_order.remove(at)
+    @rule_order.insert(at / 2, rule)
   }
 
   plans
 }
 
-// Returns the place in `order` of the first rule that's broken, and how many cycles apart.
-fn find_broken(rules: [Rule], order: [Size], timing: Timing) -> (Size, Positive)? {
-  for at, index in order {
-    rule = rules[index]
+// Returns the place in `rule_order` of the first rule that's broken, and how many cycles apart.
+fn Search.find_broken(self, timing: Timing) -> (Size, Positive)? {
+  for at, index in @rule_order {
+    rule = @problem.rules[index]
 
     // This is the nearest basket that's too new to go first.
     apart = Positive(max(timing.slack(rule.newer_first), 0) / timing.cycle + 1)
