@@ -5,9 +5,10 @@ import ./clash
 import ./fraction { Fraction, Positive, Rational, exactly, whole }
 import ./intervals
 import ./line { Line }
+import ./problem { Problem, Rule }
 import ./recipe { Recipe }
 import ./safety { hoist_clashes, is_safe, permits, safe_at, tank_clashes }
-import ./search { Problem, Rule, is_candidate, is_matched }
+import ./search
 import ./timing { Gap, Rival }
 import ./tour { Hoist, Lead, Window }
 

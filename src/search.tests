@@ -1,4 +1,4 @@
-import ./fraction { whole }
+import ./timing { Gap }
 
 // Three moves that each keep the hoist for 10 ticks, and start from `least` to `most` ticks apart.
 fn three_moves(least: Int, most: Int) -> Problem {
