@@ -5,7 +5,7 @@
 // - search/bands takes those busy cycles a band at a time, and runs both searches on each.
 part search/bands, search/drafts, search/splitting, proofs/search
 
-import ./fraction { Fraction, Positive, exactly, whole }
+import ./fraction { Fraction, Positive, Rational, exactly, whole }
 import ./plan { Plan, is_no_later, unsettled }
 import ./problem { Problem, Rule, is_candidate, is_matched }
 import ./timing { Rival, Timing }
@@ -40,43 +40,10 @@ pub fn best(problem: Problem, shortest: Fraction, longest: Fraction) -> Timing? 
   }
 
   rule_order = List.filled_by(problem.rules.size, rule => Size(rule))
-  var search = Search { problem, longest, rule_order }, from = shortest
-  if problem.hoist is some(hoist) {
-    // Far more orders fit a cycle that's a little longer, so the busy cycles are taken in narrow
-    // bands, shortest first. They end where the hoist has a third of its time to spare.
-    load = Tour(hoist).least_cycle(hoist, Int(longest.ceiling()))
-    while from.floor() < load + load / 2 {
-      invariant search.problem == problem
-      invariant every rival: Rival {
-        if is_candidate(rival, problem, shortest, longest) {
-          is_matched(rival, search.found) or not rival.interval().is_below(from.exact())
-        }
-      }
-
-      edge = max(from.floor(), load) + load / 40 + 1
-      end = edge - edge % (problem.step else 1)
-      is_last = not whole(end).is_below(longest)
-      to = if is_last { longest } else { whole(end) }
-      search.cover_band(from, to)
-      prove every rival: Rival {
-        if is_candidate(rival, problem, shortest, longest) and not is_matched(rival, search.found) {
-          not is_last and not rival.interval().is_below(exactly(end + (problem.step else 0)))
-        }
-      } by {
-        prove not is_candidate(rival, problem, from, to)
-        if problem.step is some(step) {
-          fraction.next_step_is_no_later(rival.interval(), end, step)
-        }
-      }
-
-      from = whole(end + (problem.step else 0))
-      if is_last or longest.is_below(from) { return search.found }
-    }
+  var search = Search { problem, longest, rule_order }
+  if search.cover_busy_cycles(shortest, longest) is some(rest) {
+    search.cover_by_splitting(rest, longest)
   }
 
-  search.longest = longest
-  start = unsettled(from, problem.move_count)
-  var root = Plan { gaps: problem.gaps, timing: start, step: problem.step }
-  if root.settle(longest) { search.exhaust(root) }
   search.found
 }

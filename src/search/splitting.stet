@@ -5,6 +5,19 @@
 // no better than the best solution so far is dropped.
 part of search
 
+fn Search.cover_by_splitting(edit self, shortest: Fraction, longest: Fraction) {
+  claim every rival: Rival {
+    if is_matched(rival, old @found) or is_candidate(rival, @problem, shortest, longest) {
+      is_matched(rival, @found)
+    }
+  }
+
+  @longest = longest
+  start = unsettled(shortest, @problem.move_count)
+  var root = Plan { gaps: @problem.gaps, timing: start, step: @problem.step }
+  if root.settle(longest) { @exhaust(root) }
+}
+
 // Explores a plan, and all that it splits into.
 fn Search.exhaust(edit self, take root: Plan) {
   claim every rival: Rival {
