@@ -1,3 +1,4 @@
+import ./problem { Problem }
 import ./samples { Sample, runs_cleanly }
 import ./times { Ticks }
 

@@ -4,13 +4,13 @@
 import cli
 import io
 import system
-import ./choice { is_between, is_quickest, is_unbeaten, is_workable }
+import ./choice { is_between, is_quickest, is_unbeaten }
 import ./clash
 import ./fraction { Fraction, Positive, Rational, whole }
 import ./intervals
 import ./line { Line }
 import ./line_file
-import ./recipe { Recipe }
+import ./recipe { Recipe, is_workable }
 import ./report
 import ./safety { is_safe, permits }
 import ./times

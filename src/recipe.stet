@@ -1,5 +1,7 @@
 // A line whose soaks may each be chosen within a window.
+import ./fraction { Rational }
 import ./line { Line }
+import ./safety { permits }
 import ./times { Ticks }
 
 pub data Recipe {
@@ -15,4 +17,11 @@ pub spec fn Recipe.allows(self, choice: Line) -> Bool {
       <= choice.moves[i + 1].start - choice.moves[i].end
       <= most * choice.parts
   }
+}
+
+// The soaks are within their windows, and baskets can enter every `ticks`.
+pub spec fn is_workable(recipe: Recipe, line: Line, ticks: Rational) -> Bool {
+  opaque
+
+  recipe.allows(line) and permits(line, ticks)
 }
