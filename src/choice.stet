@@ -1,68 +1,109 @@
-// Chooses the soaks, and checks what the search finds.
+// Chooses the line and the interval that each option answers for. With fixed soaks, that's the
+// file's own line. With windows, the search chooses the soaks, and what it finds is checked here.
 part proofs/choice
 
-import ./clash
+import ./clash { Clash }
 import ./constraints { problem_for, timing_of }
 import ./fraction { Fraction, Positive, Rational, exactly, whole }
-import ./intervals
+import ./intervals { Range }
 import ./line { Line }
-import ./recipe { Recipe, is_workable }
+import ./recipe { Recipe, is_shortest, is_workable }
 import ./safety { is_safe, safe_at }
 import ./search
 import ./timing { Rival }
 
 // A line with chosen soaks, and the interval that they were chosen for, in the line's own parts.
-pub data Choice { line: Line, interval: Fraction }
+pub data Choice { line: Frozen<Line>, interval: Fraction }
 
 pub spec fn Choice.ticks(self) -> Rational { @interval.exact().divided_by(@line.parts) }
 
-// The soaks are within their windows, and permit an interval that no other soaks can shorten.
-pub spec fn is_quickest(recipe: Recipe, line: Line) -> Bool {
-  any cycle: Rational {
-    is_workable(recipe, line, cycle) and every other: Line {
-      every ticks: Rational {
-        if is_workable(recipe, other, ticks) { not ticks.is_below(cycle) }
-      }
-    }
-  }
+// The soaks are within their windows, and are safe at the interval.
+pub spec fn Choice.works_for(self, recipe: Recipe) -> Bool {
+  recipe.allows(@line) and @interval.numerator > 0 and is_safe(@line, @interval.exact())
 }
 
-// No soaks within the windows permit a shorter cycle that suits the step.
-pub spec fn is_unbeaten(recipe: Recipe, cycle: Rational, step: Positive?) -> Bool {
-  every other: Line {
-    every ticks: Rational {
-      if is_workable(recipe, other, ticks) and ticks.suits(step) { not ticks.is_below(cycle) }
+// The choice for the shortest cycle, and all the intervals that its soaks permit.
+pub data Quickest { choice: Choice, permitted: List<Range> }
+
+pub fn for_shortest_cycle(recipe: Recipe) -> Quickest {
+  claim result.choice.works_for(recipe) and is_shortest(recipe, result.choice.ticks(), none)
+  claim intervals.are_permitted(result.permitted, result.choice.line)
+    and result.permitted.size > 0
+    and result.choice.interval == result.permitted[0].from
+  claim every interval: Rational {
+    if interval.numerator > 0 and interval.is_below(result.choice.interval.exact()) {
+      not is_safe(result.choice.line, interval)
     }
   }
+
+  line = if recipe.has_windows { search_shortest(recipe).line } else { recipe.line }
+  permitted = intervals.permitted(line)
+  choice = Choice { line, interval: permitted[0].from }
+  proof first_safe_is_shortest(recipe, choice)
+  Quickest { choice, permitted }
 }
 
-pub fn for_shortest_cycle(recipe: Recipe) -> Choice {
-  claim recipe.allows(result.line)
-  claim result.interval.numerator > 0 and is_safe(result.line, result.interval.exact())
-  claim every other: Line {
-    every ticks: Rational {
-      if is_workable(recipe, other, ticks) { not ticks.is_below(result.ticks()) }
-    }
-  } by {
-    cycle_is_a_tick_or_more(recipe, other, ticks)
+// The shortest cycle, in ticks, and the choice for the shortest that's a whole number of steps.
+pub data Setting { shortest: Fraction, to_set: Choice }
+
+pub fn for_step(recipe: Recipe, step: Positive) -> Setting {
+  claim is_shortest(recipe, result.shortest.exact(), none)
+  claim result.to_set.works_for(recipe) and is_shortest(recipe, result.to_set.ticks(), step)
+
+  if recipe.has_windows {
+    quickest = search_shortest(recipe)
+    shortest = quickest.interval.divided_by(quickest.line.parts)
+    return Setting { shortest, to_set: search_in_steps(recipe, quickest, step) }
   }
 
-  claim is_workable(recipe, result.line, result.ticks()) and is_quickest(recipe, result.line) by {
+  permitted = for_shortest_cycle(recipe).permitted
+  to_set = Choice { line: recipe.line, interval: whole(intervals.first_in_steps(permitted, step)) }
+  proof works_in_ticks(recipe, to_set, to_set.ticks())
+  Setting { shortest: permitted[0].from, to_set }
+}
+
+// A forbidden interval's clash is that of the recipe's own line, with every soak at its least.
+pub type Verdict = permitted(Choice) | forbidden(Clash)
+
+pub fn for_interval(recipe: Recipe, ticks: Fraction) -> Verdict {
+  require ticks.numerator > 0
+  claim (result is :permitted(_))
+      == any line: Line { is_workable(recipe, line, ticks.exact()) } by {
+    if result is :permitted(choice) { works_in_ticks(recipe, choice, ticks.exact()) }
+  }
+
+  claim match result {
+    :permitted(choice) => choice.works_for(recipe) and is_between(choice.ticks(), ticks, ticks)
+    :forbidden(found) => found.happens(recipe.line, ticks)
+  }
+
+  if recipe.has_windows and best_between(recipe, ticks, ticks) is some(choice) {
+    return :permitted(choice)
+  }
+
+  if clash.find(recipe.line, ticks) is some(found) { return :forbidden(found) }
+  if recipe.has_windows { panic("the search missed the least soaks") }
+  :permitted(Choice { line: recipe.line, interval: ticks })
+}
+
+fn search_shortest(recipe: Recipe) -> Choice {
+  proved require recipe.has_windows
+  claim result.works_for(recipe)
+      and is_workable(recipe, result.line, result.ticks())
+      and is_shortest(recipe, result.ticks(), none) by {
     works_in_ticks(recipe, result, result.ticks())
+    no_cycle_is_under_a_tick(recipe)
   }
 
   at_least_soaks = intervals.permitted(recipe.line)[0].from
   best_between(recipe, whole(1), at_least_soaks) else panic("the search missed the least soaks")
 }
 
-// Chooses for the shortest cycle that's a whole number of steps, given the choice for the shortest
-// of all. After the first, it doesn't try each step in turn.
-pub fn for_step(recipe: Recipe, quickest: Choice, step: Positive) -> Choice {
-  proved require is_unbeaten(recipe, quickest.ticks(), none)
-  claim recipe.allows(result.line)
-  claim result.interval.numerator > 0 and is_safe(result.line, result.interval.exact())
-  claim result.ticks().is_in_steps(step) and is_unbeaten(recipe, result.ticks(), step)
-  claim is_workable(recipe, result.line, result.ticks()) by {
+// Tries the shortest cycle rounded up to a whole number of steps. If that's forbidden, one search
+// covers all the longer ones, however fine the step is.
+fn search_in_steps(recipe: Recipe, quickest: Choice, step: Positive) -> Choice {
+  proved require recipe.has_windows, is_shortest(recipe, quickest.ticks(), none)
+  claim result.works_for(recipe) and is_shortest(recipe, result.ticks(), step) by {
     works_in_ticks(recipe, result, result.ticks())
   }
 
@@ -84,22 +125,6 @@ pub fn for_step(recipe: Recipe, quickest: Choice, step: Positive) -> Choice {
     else panic("the search missed the quickest soaks")
 }
 
-pub fn for_interval(recipe: Recipe, ticks: Fraction) -> Choice? {
-  claim if result is some(choice) {
-    recipe.allows(choice.line)
-      and is_safe(choice.line, choice.interval.exact())
-      and is_between(choice.ticks(), ticks, ticks)
-  } else {
-    every other: Line { not is_workable(recipe, other, ticks.exact()) }
-  }
-
-  claim if result is some(choice) { is_workable(recipe, choice.line, ticks.exact()) } by {
-    if result is some(found) { works_in_ticks(recipe, found, ticks.exact()) }
-  }
-
-  best_between(recipe, ticks, ticks)
-}
-
 pub spec fn is_between(ticks: Rational, shortest: Fraction, longest: Fraction) -> Bool {
   not ticks.is_below(shortest.exact()) and not longest.exact().is_below(ticks)
 }
@@ -110,10 +135,9 @@ fn best_between(
   longest: Fraction,
   step: Positive? = none,
 ) -> Choice? {
+  proved require recipe.has_windows
   claim if result is some(choice) {
-    recipe.allows(choice.line)
-      and choice.interval.numerator > 0
-      and is_safe(choice.line, choice.interval.exact())
+    choice.works_for(recipe)
       and is_between(choice.ticks(), shortest, longest)
       and choice.ticks().suits(step)
   }
@@ -149,10 +173,11 @@ fn best_between(
 
   if not is_within_windows(recipe, line) { panic("a chosen soak is outside its window") }
   if clash.find(line, whole(found.cycle)) is not none { panic("the chosen soaks clash") }
-  Choice { line, interval: whole(found.cycle) }
+  Choice { line: Frozen.of(line), interval: whole(found.cycle) }
 }
 
 fn is_within_windows(recipe: Recipe, line: Line) -> Bool {
+  proved require recipe.has_windows
   claim if result and line.is_retiming_of(recipe.line) { recipe.allows(line) }
 
   for i, most in recipe.most {

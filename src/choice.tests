@@ -13,7 +13,7 @@ fn SampleRecipe.recipe(self) -> Recipe {
     for (pick, extra) in @windows { most[pick % most.size] += extra }
   }
 
-  Recipe { line: @sample.line(), most, has_windows: true }
+  Recipe { line: Frozen.of(@sample.line()), most, has_windows: true }
 }
 
 // Every choice whose soaks are whole parts of a tick, in the order that the ticket breaks ties.
@@ -54,10 +54,10 @@ fn first_that_runs(recipe: Recipe, ticks: i128, parts: Positive) -> Line? {
 
 test "no whole soaks have a shorter cycle, or win the tie" (generated: SampleRecipe) {
   recipe = generated.recipe()
-  choice = for_shortest_cycle(recipe)
+  choice = for_shortest_cycle(recipe).choice
   cycle = choice.interval.divided_by(choice.line.parts)
   chosen = List.filled_by(recipe.most.size, i => i128(choice.line.soak(i).length()))
-  expect runs_cleanly(choice.line, choice.interval.numerator, 1)
+  expect runs_cleanly(choice.line, choice.interval.numerator, choice.interval.denominator)
   for soaks in every_choice(recipe, 1) {
     theirs = intervals.permitted(with_soaks(recipe, soaks, 1))[0].from
     scaled = soaks.map(soak => soak * choice.line.parts)
@@ -71,10 +71,14 @@ test "an interval gets the first soaks that work, of all that there are" (
   above: Widening,
 ) {
   recipe = generated.recipe()
-  shortest = for_shortest_cycle(recipe)
-  halves = shortest.interval.numerator * 2 / shortest.line.parts + above * above - 1
-  choice = for_interval(recipe, Fraction { numerator: halves, denominator: 2 })
-  expect choice?.line == first_that_runs(recipe, halves, 2)
+  shortest = for_shortest_cycle(recipe).choice
+  halves = shortest.interval.times(2).divided_by(shortest.line.parts).floor() + above * above - 1
+  chosen: Line? = match for_interval(recipe, Fraction { numerator: halves, denominator: 2 }) {
+    :permitted(choice) => choice.line.value
+    :forbidden(_) => none
+  }
+
+  expect chosen == first_that_runs(recipe, halves, 2)
 }
 
 type Step = Int where 1 <= it <= 30
@@ -84,10 +88,10 @@ test "a step gets the first cycle at which any soaks work, and the first soaks t
   step: Step,
 ) {
   recipe = generated.recipe()
-  choice = for_step(recipe, for_shortest_cycle(recipe), step)
+  choice = for_step(recipe, step).to_set
   var cycle: i128 = step
   while first_that_runs(recipe, cycle, 1) is none { cycle += step }
-  expect choice.interval == whole(cycle) and choice.line == first_that_runs(recipe, cycle, 1)
+  expect choice.interval == whole(cycle) and choice.line.value == first_that_runs(recipe, cycle, 1)
   expect runs_cleanly(choice.line, cycle, 1)
 }
 
@@ -103,7 +107,7 @@ test "trying the hoist's orders changes no answer" (
   }
 
   most = List.filled_by(busy.dips.size, i => Ticks(busy.dips[i].soak + 2 * widths[i]))
-  problem = problem_for(Recipe { line: busy.line(), most, has_windows: true }, step)
+  problem = problem_for(Recipe { line: Frozen.of(busy.line()), most, has_windows: true }, step)
   for (shortest, longest) in [(1, 200), (2, 3), (25, 25), (33, 33)] {
     (from, to) = (whole(shortest * (step else 1)), whole(longest * (step else 1)))
     match (

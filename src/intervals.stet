@@ -27,6 +27,15 @@ pub spec fn are_rising(ranges: [Range]) -> Bool {
   }
 }
 
+// The ranges rise, and hold every safe interval and no other.
+pub spec fn are_permitted(ranges: [Range], line: Line) -> Bool {
+  are_rising(ranges) and every interval: Rational {
+    if interval.numerator > 0 {
+      is_safe(line, interval) == any range in ranges { range.has(interval) }
+    }
+  }
+}
+
 // The lags strictly between `low` and `high`.
 data Window { low: i128, high: i128 } where low < high
 
@@ -36,13 +45,7 @@ spec fn Window.has(self, lag: Rational) -> Bool {
 
 // Returns the ranges in rising order, so the first one starts at the shortest cycle.
 pub fn permitted(line: Line) -> List<Range> {
-  claim every interval: Rational {
-    if interval.numerator > 0 {
-      is_safe(line, interval) == any range in result { range.has(interval) }
-    }
-  }
-
-  claim are_rising(result)
+  claim are_permitted(result, line)
   claim result.size > 0 and result[0].from.numerator > 0 and is_safe(line, result[0].from.exact())
   claim every interval: Rational {
     if interval.numerator > 0 and interval.is_below(result[0].from.exact()) {

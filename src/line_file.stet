@@ -89,7 +89,7 @@ fn read_line(take file: Rows) -> Recipe {
   soaks = List.filled_by(line.soak_count(), soak => legs[soak].to)
   most = soaks.map(row => row.last_time())
   prove every i, row in soaks { row.has_time(row.words.size - 1, most[i]) }
-  Recipe { line, most, has_windows: soaks.any(row => row.words.size > 3) }
+  Recipe { line: Frozen.of(line), most, has_windows: soaks.any(row => row.words.size > 3) }
 }
 
 fn split_rows(text: Str) -> Rows {

@@ -4,15 +4,14 @@
 import cli
 import io
 import system
-import ./choice { is_between, is_quickest, is_unbeaten }
-import ./clash
-import ./fraction { Fraction, Positive, Rational, whole }
+import ./choice { Choice, is_between }
+import ./fraction { Fraction, Positive, Rational }
 import ./intervals
 import ./line { Line }
 import ./line_file
-import ./recipe { Recipe, is_workable }
+import ./recipe { Recipe, is_shortest, is_workable }
 import ./report
-import ./safety { is_safe, permits }
+import ./safety { is_safe }
 import ./times
 import ./timetable
 
@@ -53,135 +52,73 @@ fn read_step(text: Str) -> Positive {
   }
 }
 
-// It's the shortest of the cycles that suit the step, and at which the recipe can be run.
-spec fn is_shortest(recipe: Recipe, ticks: Rational, step: Positive?) -> Bool {
-  ticks.suits(step)
-    and if recipe.has_windows {
-      any line: Line { is_workable(recipe, line, ticks) } and is_unbeaten(recipe, ticks, step)
-    } else {
-      permits(recipe.line, ticks) and every other: Rational {
-        if permits(recipe.line, other) and other.suits(step) { not other.is_below(ticks) }
-      }
-    }
-}
-
-fn solve(recipe: Recipe) -> Answer {
-  // The timetable is for the shortest cycle. `timetable.steps` itself requires that it's safe.
-  claim before timetable.steps(line, chosen) {
-    every interval: Rational {
-      if interval.numerator > 0 and interval.is_below(chosen.exact()) {
-        not is_safe(line, interval)
-      }
+fn answer_shortest_cycle(recipe: Recipe) -> Answer {
+  // The timetable is for the shortest cycle, and its own soaks permit no shorter one.
+  claim before timetable.steps(line, cycle) {
+    is_shortest(recipe, cycle.exact().divided_by(line.parts), none) and every interval: Rational {
+      if interval.numerator > 0 and interval.is_below(cycle.exact()) { not is_safe(line, interval) }
     }
   }
 
-  // So it's the same shortest cycle that `solve_in_steps` gives.
-  claim before timetable.steps(line, chosen) {
-    is_shortest(recipe, chosen.exact().divided_by(line.parts), none)
+  // The ranges are for the same soaks as the timetable.
+  claim before report.ranges(_, line, ranges) {
+    intervals.are_permitted(ranges, line) and timetable.steps(line, _) called
   }
 
-  if not recipe.has_windows { return solution(recipe, recipe.line) }
-  solution(recipe, choice.for_shortest_cycle(recipe).line)
+  quickest = choice.for_shortest_cycle(recipe)
+  chosen = quickest.choice
+  (soaks, moves) = soaks_and_timetable(recipe, chosen)
+  ranges = report.ranges(recipe, chosen.line, quickest.permitted)
+  shortest = report.show(chosen.line, chosen.interval)
+  Answer { text: "{soaks}{ranges}\nShortest cycle: {shortest}\n\n{moves}" }
 }
 
-fn solution(recipe: Recipe, line: Line) -> Answer {
-  proved require if recipe.has_windows { is_quickest(recipe, line) } else { line == recipe.line }
-
-  // The soaks, the ranges and the timetable are all those of one line.
-  claim before report.chosen_soaks(_, shown) { shown == line }
-  claim before intervals.permitted(shown) { shown == line }
-  claim before timetable.steps(shown, _) { shown == line }
-
-  permitted = intervals.permitted(line)
-  shortest = permitted[0].from
-  proof shortest_of_quickest(recipe, line, shortest)
-  cycle = report.hoist_cycle(line, shortest, timetable.steps(line, shortest))
-  soaks = report.chosen_soaks(recipe, line)
-  ranges = report.ranges(line, permitted, recipe.has_windows)
-  Answer { text: "{soaks}{ranges}\nShortest cycle: {report.show(line, shortest)}\n\n{cycle}" }
-}
-
-proof fn shortest_of_quickest(recipe: Recipe, line: Line, cycle: Fraction) {
-  require if recipe.has_windows { is_quickest(recipe, line) } else { line == recipe.line }
-  require cycle.numerator > 0, is_safe(line, cycle.exact())
-  require every other: Rational {
-    if other.numerator > 0 and other.is_below(cycle.exact()) { not is_safe(line, other) }
+fn answer_step(recipe: Recipe, step: Positive) -> Answer {
+  claim before report.cycles(shortest, line, to_set) {
+    is_shortest(recipe, shortest.exact(), none) and timetable.steps(line, to_set) called
   }
 
-  claim is_shortest(recipe, cycle.exact().divided_by(line.parts), none)
-
-  if recipe.has_windows {
-    choice.quickest_is_unbeaten(recipe, choice.Choice { line, interval: cycle })
-  }
-}
-
-fn solve_in_steps(recipe: Recipe, step: Positive) -> Answer {
-  claim before setting(_, shortest, _, _) { is_shortest(recipe, shortest.exact(), none) }
   claim before timetable.steps(line, to_set) {
     is_shortest(recipe, to_set.exact().divided_by(line.parts), step)
-      and if recipe.has_windows { recipe.allows(line) } else { line == recipe.line }
   }
 
-  if recipe.has_windows {
-    quickest = choice.for_shortest_cycle(recipe)
-    chosen = choice.for_step(recipe, quickest, step)
-    shortest = quickest.interval.divided_by(quickest.line.parts)
-    return setting(recipe, shortest, chosen.line, chosen.interval)
-  }
-
-  permitted = intervals.permitted(recipe.line)
-  to_set = whole(intervals.first_in_steps(permitted, step))
-  setting(recipe, permitted[0].from, recipe.line, to_set)
+  setting = choice.for_step(recipe, step)
+  (soaks, moves) = soaks_and_timetable(recipe, setting.to_set)
+  cycles = report.cycles(setting.shortest, setting.to_set.line, setting.to_set.interval)
+  Answer { text: "{cycles}\n{soaks}{moves}" }
 }
 
-// `shortest` is in ticks, and `to_set` is in the line's parts.
-fn setting(recipe: Recipe, shortest: Fraction, line: Line, to_set: Fraction) -> Answer {
-  proved require is_safe(line, to_set.exact())
-  claim before report.chosen_soaks(_, shown) { shown == line }
-  claim before timetable.steps(shown, interval) { shown == line and interval == to_set }
-
-  cycles = "Shortest cycle: {times.show(shortest)}\nCycle to set: {report.show(line, to_set)}\n"
-  soaks = report.chosen_soaks(recipe, line)
-  cycle = report.hoist_cycle(line, to_set, timetable.steps(line, to_set))
-  Answer { text: "{cycles}\n{soaks}{cycle}" }
-}
-
-fn judge(recipe: Recipe, interval: Fraction) -> Answer {
-  spec is_permitted = if recipe.has_windows {
-    any line: Line { is_workable(recipe, line, interval.exact()) }
-  } else {
-    is_safe(recipe.line, interval.exact())
-  }
+fn answer_interval(recipe: Recipe, interval: Fraction) -> Answer {
+  spec is_permitted = any line: Line { is_workable(recipe, line, interval.exact()) }
 
   claim result.exit_code == if is_permitted { 0 } else { 1 }
-  claim before timetable.steps(line, chosen) {
-    if recipe.has_windows {
-      recipe.allows(line) and is_between(chosen.exact().divided_by(line.parts), interval, interval)
-    } else {
-      line == recipe.line and chosen == interval
+  claim before timetable.steps(line, cycle) {
+    is_between(cycle.exact().divided_by(line.parts), interval, interval)
+  }
+
+  match choice.for_interval(recipe, interval) {
+    :permitted(chosen) => {
+      (soaks, moves) = soaks_and_timetable(recipe, chosen)
+      shown = report.show(chosen.line, chosen.interval)
+      Answer { text: "An interval of {shown} is permitted.\n\n{soaks}{moves}" }
     }
+    :forbidden(clash) => Answer { text: report.rejection(recipe, interval, clash), exit_code: 1 }
   }
-
-  if recipe.has_windows and choice.for_interval(recipe, interval) is some(chosen) {
-    return approval(recipe, chosen.line, chosen.interval)
-  }
-
-  if clash.find(recipe.line, interval) is some(found) {
-    text = report.rejection(recipe.line, interval, found, recipe.has_windows)
-    return Answer { text, exit_code: 1 }
-  }
-
-  if recipe.has_windows { panic("the search missed the least soaks") }
-  approval(recipe, recipe.line, interval)
 }
 
-fn approval(recipe: Recipe, line: Line, interval: Fraction) -> Answer {
-  proved require is_safe(line, interval.exact())
-  claim before report.chosen_soaks(_, shown) { timetable.steps(shown, _) called }
+// Every option gets both from here, so they're always those of one line that the recipe allows.
+fn soaks_and_timetable(recipe: Recipe, chosen: Choice) -> (Text, Text) {
+  proved require chosen.works_for(recipe)
+  claim before report.chosen_soaks(_, line) { line == chosen.line.value }
+  claim before timetable.steps(line, interval) {
+    line == chosen.line.value and interval == chosen.interval
+  }
 
-  cycle = report.hoist_cycle(line, interval, timetable.steps(line, interval))
-  soaks = report.chosen_soaks(recipe, line)
-  Answer { text: "An interval of {report.show(line, interval)} is permitted.\n\n{soaks}{cycle}" }
+  steps = timetable.steps(chosen.line, chosen.interval)
+  (
+    report.chosen_soaks(recipe, chosen.line),
+    report.hoist_cycle(chosen.line, chosen.interval, steps),
+  )
 }
 
 fn answer(options: Options) -> Answer {
@@ -191,12 +128,12 @@ fn answer(options: Options) -> Answer {
     }
 
     step = read_step(written)
-    return solve_in_steps(read_line(options.file), step)
+    return answer_step(read_line(options.file), step)
   }
 
-  text = options.interval else return solve(read_line(options.file))
+  text = options.interval else return answer_shortest_cycle(read_line(options.file))
   interval = read_interval(text)
-  judge(read_line(options.file), interval)
+  answer_interval(read_line(options.file), interval)
 }
 
 fn main() -> u8 {

@@ -35,8 +35,8 @@ fn in_columns(rows: [List<Text>]) -> Text {
   text
 }
 
-pub fn ranges(line: Line, permitted: [Range], has_windows: Bool) -> Text {
-  var text = if has_windows {
+pub fn ranges(recipe: Recipe, line: Line, permitted: [Range]) -> Text {
+  var text = if recipe.has_windows {
     "Permitted intervals with these soaks:\n"
   } else {
     "Permitted intervals:\n"
@@ -53,6 +53,11 @@ fn range_text(line: Line, range: Range) -> Text {
   } else {
     "exactly {show(line, to)}"
   }
+}
+
+// `shortest` is in ticks, and `to_set` is in the line's parts.
+pub fn cycles(shortest: Fraction, line: Line, to_set: Fraction) -> Text {
+  "Shortest cycle: {times.show(shortest)}\nCycle to set: {show(line, to_set)}\n"
 }
 
 pub fn hoist_cycle(line: Line, interval: Fraction, steps: [Step]) -> Text {
@@ -75,9 +80,10 @@ fn basket_name(age: Size) -> Text {
   if age == 0 { "n" } else { "n-{age}" }
 }
 
-pub fn rejection(line: Line, interval: Fraction, clash: Clash, has_windows: Bool) -> Text {
-  proved require clash.happens(line, interval)
+pub fn rejection(recipe: Recipe, interval: Fraction, clash: Clash) -> Text {
+  proved require clash.happens(recipe.line, interval)
 
+  line = recipe.line.value
   lag = interval.times(clash.cycles)
   (first, second, problem) = match clash.over {
     :hoist => (
@@ -92,7 +98,7 @@ pub fn rejection(line: Line, interval: Fraction, clash: Clash, has_windows: Bool
     )
   }
 
-  no_choice = if has_windows {
+  no_choice = if recipe.has_windows {
     "\nNo choice of soaks permits it. With every soak at its least:"
   } else {
     ""

@@ -7,16 +7,18 @@ proof fn same_interval(line: Line, ticks: Rational) {
 }
 
 // The first move takes a tick or more, and has to end before it starts again.
-proof fn cycle_is_a_tick_or_more(recipe: Recipe, line: Line, ticks: Rational) {
-  require is_workable(recipe, line, ticks)
-  claim not ticks.is_below(fraction.exactly(1))
-
-  safe_at(line, ticks.times(line.parts), 1)
+proof fn no_cycle_is_under_a_tick(recipe: Recipe) {
+  claim every line: Line {
+    every ticks: Rational {
+      if is_workable(recipe, line, ticks) { not ticks.is_below(exactly(1)) }
+    }
+  } by {
+    safe_at(line, ticks.times(line.parts), 1)
+  }
 }
 
 proof fn works_in_ticks(recipe: Recipe, choice: Choice, ticks: Rational) {
-  require recipe.allows(choice.line), choice.interval.numerator > 0
-  require is_safe(choice.line, choice.interval.exact())
+  require choice.works_for(recipe)
   require not ticks.is_below(choice.ticks()), not choice.ticks().is_below(ticks)
   claim is_workable(recipe, choice.line, ticks)
 
@@ -28,18 +30,20 @@ proof fn works_in_ticks(recipe: Recipe, choice: Choice, ticks: Rational) {
   }
 }
 
-// The shortest cycle of the quickest soaks is the shortest of any.
-pub proof fn quickest_is_unbeaten(recipe: Recipe, choice: Choice) {
-  require is_quickest(recipe, choice.line)
-  require choice.interval.numerator > 0, is_safe(choice.line, choice.interval.exact())
+// If these are the only soaks, or they permit the shortest cycle, that's their first safe interval.
+proof fn first_safe_is_shortest(recipe: Recipe, choice: Choice) {
+  require choice.works_for(recipe)
+  require not recipe.has_windows or any cycle: Rational {
+    is_workable(recipe, choice.line, cycle) and is_shortest(recipe, cycle, none)
+  }
+
   require every other: Rational {
     if other.numerator > 0 and other.is_below(choice.interval.exact()) {
       not is_safe(choice.line, other)
     }
   }
 
-  claim is_workable(recipe, choice.line, choice.ticks())
-    and is_unbeaten(recipe, choice.ticks(), none)
+  claim is_shortest(recipe, choice.ticks(), none)
 
   works_in_ticks(recipe, choice, choice.ticks())
   prove every ticks: Rational {
