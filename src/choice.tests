@@ -16,7 +16,8 @@ fn SampleRecipe.recipe(self) -> Recipe {
   Recipe { line: Frozen.of(@sample.line()), most, has_windows: true }
 }
 
-// Every choice whose soaks are whole parts of a tick, in the order that the ticket breaks ties.
+// Every choice whose soaks are whole parts of a tick. The least total comes first, then the
+// shortest soak 1, and so on, which is how ties are broken.
 fn every_choice(recipe: Recipe, parts: Positive) -> List<List<i128>> {
   var all: List<List<i128>> = [[]]
   for i, most in recipe.most {

@@ -123,8 +123,8 @@ fn turnaround_gap(recipe: Recipe, soak: Size) -> Gap {
   rule.older_leads(1)
 }
 
-// Only an older basket's later step can clash with a newer one's. The search is quickest with the
-// tanks first, and then the hoist's moves from the end of the route.
+// Only an older basket's later move or soak can clash with a newer one's. The search is quickest
+// with the tanks first, and then the hoist's moves from the end of the route.
 fn rules_for(recipe: Recipe) -> List<Rule> {
   claim every rule in result { is_binding(rule, recipe) }
 

@@ -1,7 +1,7 @@
 // Derives the forbidden launch intervals, and from them the permitted ones.
 //
-// Each pair of moves, and each pair of soaks in one tank, rules out a window of lags between two
-// launches. An interval is forbidden if any whole multiple of it falls in a window.
+// Each pair of moves, and each pair of soaks in one tank, rules out a run of lags between two
+// launches. An interval is forbidden if any whole multiple of it falls in such a run.
 import ./fraction { Fraction, Rational, exactly, whole }
 import ./line { Line }
 import ./safety { hoist_clashes, is_safe, is_safe_lag, tank_clashes }
@@ -37,9 +37,9 @@ pub spec fn are_permitted(ranges: [Range], line: Line) -> Bool {
 }
 
 // The lags strictly between `low` and `high`.
-data Window { low: i128, high: i128 } where low < high
+data LagRun { low: i128, high: i128 } where low < high
 
-spec fn Window.has(self, lag: Rational) -> Bool {
+spec fn LagRun.has(self, lag: Rational) -> Bool {
   exactly(@low).is_below(lag) and lag.is_below(exactly(@high))
 }
 
@@ -189,52 +189,52 @@ fn forbidden_lags(line: Line) -> Spans {
     if lag.numerator >= 0 { result.has(lag) == not is_safe_lag(line, lag) }
   }
 
-  merged(all_windows(line))
+  merged(forbidden_runs(line))
 }
 
-fn merged(take windows: List<Window>) -> Spans {
+fn merged(take runs: List<LagRun>) -> Spans {
   claim every lag: Rational {
     if lag.numerator >= 0 {
-      result.has(lag) == any window in old windows { window.has(lag) }
+      result.has(lag) == any run in old runs { run.has(lag) }
     }
   }
 
-  windows.retain(window => window.high > 0)
-  windows.sort_by(window => window.low)
+  runs.retain(run => run.high > 0)
+  runs.sort_by(run => run.low)
   var lags = Spans()
-  for at, window in windows {
-    invariant if at < windows.size { lags.all_start_by(whole(windows[at].low)) }
+  for at, run in runs {
+    invariant if at < runs.size { lags.all_start_by(whole(runs[at].low)) }
     invariant every lag: Rational {
-      lags.has(lag) == any i in 0..at { windows[i].has(lag) }
+      lags.has(lag) == any i in 0..at { runs[i].has(lag) }
     }
 
-    lags.add(Span { low: whole(window.low), high: whole(window.high) })
+    lags.add(Span { low: whole(run.low), high: whole(run.high) })
   }
 
   lags
 }
 
-fn all_windows(line: Line) -> List<Window> {
+fn forbidden_runs(line: Line) -> List<LagRun> {
   claim every lag: Rational {
-    is_safe_lag(line, lag) == not any window in result { window.has(lag) }
+    is_safe_lag(line, lag) == not any run in result { run.has(lag) }
   }
 
-  var windows = List<Window>()
+  var runs = List<LagRun>()
   for first in 0..line.moves.size {
     for second in 0..line.moves.size {
-      windows.push(hoist_window(line, first, second))
-      if share_a_tank(line, first, second) { windows.push(tank_window(line, first, second)) }
+      runs.push(hoist_run(line, first, second))
+      if share_a_tank(line, first, second) { runs.push(tank_run(line, first, second)) }
     }
   }
 
-  windows
+  runs
 }
 
-fn hoist_window(line: Line, first: Size, second: Size) -> Window {
+fn hoist_run(line: Line, first: Size, second: Size) -> LagRun {
   require first < line.moves.size, second < line.moves.size
   claim every lag: Rational { result.has(lag) == hoist_clashes(line, first, second, lag) }
 
-  Window { low: -line.lag_needed(second, first), high: line.lag_needed(first, second) }
+  LagRun { low: -line.lag_needed(second, first), high: line.lag_needed(first, second) }
 }
 
 fn share_a_tank(line: Line, first: Size, second: Size) -> Bool {
@@ -243,10 +243,10 @@ fn share_a_tank(line: Line, first: Size, second: Size) -> Bool {
     and line.soak(first).tank == line.soak(second).tank
 }
 
-// Two soaks clash even if they only touch, but a window leaves out its ends. So this one is widened
+// Two soaks clash even if they only touch, but a run leaves out its ends. So this one is widened
 // to take in the moves into and out of the tank. That forbids nothing new, since at each lag that
 // it adds, the hoist would be carrying one basket in and the other out.
-fn tank_window(line: Line, first: Size, second: Size) -> Window {
+fn tank_run(line: Line, first: Size, second: Size) -> LagRun {
   require share_a_tank(line, first, second)
   claim every lag: Rational {
     if tank_clashes(line, first, second, lag) { result.has(lag) }
@@ -260,7 +260,7 @@ fn tank_window(line: Line, first: Size, second: Size) -> Window {
     }
   }
 
-  Window {
+  LagRun {
     low: line.moves[first].start - line.moves[second + 1].end,
     high: line.moves[first + 1].end - line.moves[second].start,
   }

@@ -56,10 +56,10 @@ spec fn gives_table(rows: [Row], header: Int, stations: [Text], times: [List<Int
     }
 }
 
-pub fn parse(text: Str) -> Recipe { read_line(split_rows(text.trim_prefix("\u{feff}"))) }
+pub fn parse(text: Str) -> Recipe { recipe_from(split_rows(text.trim_prefix("\u{feff}"))) }
 
 // The line has just the stations and the times that the rows give, and no row is left out.
-fn read_line(take file: Rows) -> Recipe {
+fn recipe_from(take file: Rows) -> Recipe {
   proved require file.taken == 0
   claim if succeeds {
     line = result.line
@@ -142,7 +142,8 @@ fn Rows.next(edit self, expected: Str) -> Row {
 
 fn Row.mistake(self, message: Str) -> Mistake { Mistake { line_number: @number, message } }
 
-fn Row.is_step(self, keyword: Str, operands: Int) -> Bool {
+// The row is this keyword, followed by this many words.
+fn Row.has_form(self, keyword: Str, operands: Int) -> Bool {
   @words[0] == keyword and @words.size == operands + 1
 }
 
@@ -167,7 +168,7 @@ fn Row.end_after(self, start: Ticks) -> Ticks {
 fn Row.least_soak(self, expected: Str) -> Ticks {
   if @words[0] == "soak" and @words.size > 3 and @words[2..].has("to") {
     if @words.size != 5 or @words[3] != "to" { fail @mistake("expected `soak TANK LEAST to MOST`") }
-  } else if not @is_step("soak", 2) {
+  } else if not @has_form("soak", 2) {
     fail @mistake("expected {expected}")
   }
 
@@ -194,7 +195,7 @@ fn read_route(edit rows: Rows) -> List<Leg> {
   }
 
   load = rows.next("`load STATION`")
-  if not load.is_step("load", 1) { fail load.mistake("expected `load STATION`") }
+  if not load.has_form("load", 1) { fail load.mistake("expected `load STATION`") }
 
   var legs = List<Leg>(), from = load, start: Ticks = 0
   var latest: Ticks = 0  // The route's limit counts each soak at its most.
@@ -203,7 +204,7 @@ fn read_route(edit rows: Rows) -> List<Leg> {
     invariant if legs.last() is some(last) { from.has_time(2, start - last.end) }
 
     move = rows.next("`move TIME`")
-    if not move.is_step("move", 1) { fail move.mistake("expected `move TIME`") }
+    if not move.has_form("move", 1) { fail move.mistake("expected `move TIME`") }
     latest = move.end_after(latest)
     end = Ticks(start + move.last_time())
     if end == start { fail move.mistake("a move has to take some time") }
@@ -211,7 +212,7 @@ fn read_route(edit rows: Rows) -> List<Leg> {
     expected = "`soak TANK TIME` or `unload STATION`"
     to = rows.next(expected)
     legs.push(Leg { from, to, start, end })
-    if to.is_step("unload", 1) { break }
+    if to.has_form("unload", 1) { break }
     least = to.least_soak(expected)
     latest = to.end_after(latest)
     start = end + least
@@ -256,7 +257,7 @@ fn read_table(edit rows: Rows) -> Table {
     }
 
     row = rows.next("the row for {name}")
-    if not row.is_step(name, stations.size) {
+    if not row.has_form(name, stations.size) {
       fail row.mistake("expected `{name}` and {stations.size.with_noun("time", "times")}")
     }
 

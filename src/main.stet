@@ -31,7 +31,7 @@ type BadInput { message: Text }
 
 data Answer { text: Text, exit_code: u8 = 0 }
 
-fn read_line(file: cli.File?) -> Recipe {
+fn read_recipe(file: cli.File?) -> Recipe {
   bytes = io.reader_or_stdin(file?.path()).read_all() catch e { fail BadInput { message: "{e}" } }
   text = bytes.utf8() else fail BadInput { message: "the input isn't UTF-8 text" }
   line_file.parse(text) catch e {
@@ -54,7 +54,7 @@ fn read_step(text: Str) -> Positive {
 
 fn answer_shortest_cycle(recipe: Recipe) -> Answer {
   // The timetable is for the shortest cycle, and its own soaks permit no shorter one.
-  claim before timetable.steps(line, cycle) {
+  claim before timetable.entries(line, cycle) {
     is_shortest(recipe, cycle.exact().divided_by(line.parts), none) and every interval: Rational {
       if interval.numerator > 0 and interval.is_below(cycle.exact()) { not is_safe(line, interval) }
     }
@@ -62,7 +62,7 @@ fn answer_shortest_cycle(recipe: Recipe) -> Answer {
 
   // The ranges are for the same soaks as the timetable.
   claim before report.ranges(_, line, ranges) {
-    intervals.are_permitted(ranges, line) and timetable.steps(line, _) called
+    intervals.are_permitted(ranges, line) and timetable.entries(line, _) called
   }
 
   quickest = choice.for_shortest_cycle(recipe)
@@ -75,10 +75,10 @@ fn answer_shortest_cycle(recipe: Recipe) -> Answer {
 
 fn answer_step(recipe: Recipe, step: Positive) -> Answer {
   claim before report.cycles(shortest, line, to_set) {
-    is_shortest(recipe, shortest.exact(), none) and timetable.steps(line, to_set) called
+    is_shortest(recipe, shortest.exact(), none) and timetable.entries(line, to_set) called
   }
 
-  claim before timetable.steps(line, to_set) {
+  claim before timetable.entries(line, to_set) {
     is_shortest(recipe, to_set.exact().divided_by(line.parts), step)
   }
 
@@ -92,7 +92,7 @@ fn answer_interval(recipe: Recipe, interval: Fraction) -> Answer {
   spec is_permitted = any line: Line { is_workable(recipe, line, interval.exact()) }
 
   claim result.exit_code == if is_permitted { 0 } else { 1 }
-  claim before timetable.steps(line, cycle) {
+  claim before timetable.entries(line, cycle) {
     is_between(cycle.exact().divided_by(line.parts), interval, interval)
   }
 
@@ -110,14 +110,14 @@ fn answer_interval(recipe: Recipe, interval: Fraction) -> Answer {
 fn soaks_and_timetable(recipe: Recipe, chosen: Choice) -> (Text, Text) {
   proved require chosen.works_for(recipe)
   claim before report.chosen_soaks(_, line) { line == chosen.line.value }
-  claim before timetable.steps(line, interval) {
+  claim before timetable.entries(line, interval) {
     line == chosen.line.value and interval == chosen.interval
   }
 
-  steps = timetable.steps(chosen.line, chosen.interval)
+  entries = timetable.entries(chosen.line, chosen.interval)
   (
     report.chosen_soaks(recipe, chosen.line),
-    report.hoist_cycle(chosen.line, chosen.interval, steps),
+    report.hoist_cycle(chosen.line, chosen.interval, entries),
   )
 }
 
@@ -128,12 +128,12 @@ fn answer(options: Options) -> Answer {
     }
 
     step = read_step(written)
-    return answer_step(read_line(options.file), step)
+    return answer_step(read_recipe(options.file), step)
   }
 
-  text = options.interval else return answer_shortest_cycle(read_line(options.file))
+  text = options.interval else return answer_shortest_cycle(read_recipe(options.file))
   interval = read_interval(text)
-  answer_interval(read_line(options.file), interval)
+  answer_interval(read_recipe(options.file), interval)
 }
 
 fn main() -> u8 {

@@ -19,7 +19,7 @@ pub fn written(count: i128, parts: Int = 1) -> Text {
 
 pub fn written_fraction(time: Fraction) -> Text { written(time.numerator, time.denominator) }
 
-// What's printed with no `--interval`, given the permitted ranges.
+// What's printed for fixed soaks with no option, given the permitted ranges.
 pub fn solution(line: Line, ranges: [Range]) -> Text {
   var text = "Permitted intervals:\n"
   for range in ranges {

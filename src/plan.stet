@@ -103,7 +103,7 @@ spec fn follows_from(gaps: [Gap], gap: Gap) -> Bool {
 fn find_loop(gaps: [Gap], causes: [Size?], delayed: Size) -> Gap? {
   claim if result is some(round) { round.from == round.to and follows_from(gaps, round) }
 
-  // After as many steps as there are moves, a trail that hasn't ended is on its loop.
+  // After as many causes as there are moves, a trail that hasn't ended is on its loop.
   var move = delayed
   for _ in 0..causes.size { move = gaps[try causes[move]].from }
 

@@ -6,7 +6,7 @@ import ./intervals { Range }
 import ./line { Line, Time }
 import ./recipe { Recipe }
 import ./times
-import ./timetable { Step }
+import ./timetable { Entry }
 
 // Writes a time that counts in the line's parts.
 pub fn show(line: Line, time: Fraction) -> Text { times.show(time.divided_by(line.parts)) }
@@ -60,16 +60,16 @@ pub fn cycles(shortest: Fraction, line: Line, to_set: Fraction) -> Text {
   "Shortest cycle: {times.show(shortest)}\nCycle to set: {show(line, to_set)}\n"
 }
 
-pub fn hoist_cycle(line: Line, interval: Fraction, steps: [Step]) -> Text {
+pub fn hoist_cycle(line: Line, interval: Fraction, entries: [Entry]) -> Text {
   var rows: List<List<Text>> = [["Start", "End", "Basket", "Hoist"]]
-  for step in steps {
-    (basket, action) = match step.action {
+  for entry in entries {
+    (basket, action) = match entry.action {
       :carry(job) => (basket_name(job.age), move_name(line, job.move))
-      :travel => ("", "empty ({trip(line, step.from, step.to)})")
-      :wait => ("", "wait at {line.stations[step.to]}")
+      :travel => ("", "empty ({trip(line, entry.from, entry.to)})")
+      :wait => ("", "wait at {line.stations[entry.to]}")
     }
 
-    rows.push([show(line, step.start), show(line, step.end), basket, action])
+    rows.push([show(line, entry.start), show(line, entry.end), basket, action])
   }
 
   "The hoist repeats this every {show(line, interval)}. Basket n enters at 0, and n-1 a cycle before.\n"

@@ -33,10 +33,10 @@ pub spec fn Job.leaves_time_for(
 pub type Action = carry(Job) | travel | wait
 
 // A row of the timetable. From `start` to `end`, the hoist goes between these two stations.
-pub data Step { action: Action, from: Size, to: Size, start: Fraction, end: Fraction }
+pub data Entry { action: Action, from: Size, to: Size, start: Fraction, end: Fraction }
 
-// The step takes just as long as the line's data says, in the direction that it goes.
-pub spec fn Step.is_true_to(self, line: Line, interval: Fraction) -> Bool {
+// The entry takes just as long as the line's data says, in the direction that it goes.
+pub spec fn Entry.is_true_to(self, line: Line, interval: Fraction) -> Bool {
   parts = interval.denominator
   length = @end.numerator - @start.numerator
   if @start.denominator != parts or @end.denominator != parts { return false }
@@ -52,19 +52,19 @@ pub spec fn Step.is_true_to(self, line: Line, interval: Fraction) -> Bool {
   }
 }
 
-// Each step starts when and where the one before it ends, so the hoist is always in one place.
-pub spec fn is_unbroken(steps: [Step]) -> Bool {
-  every i in 1..steps.size {
-    steps[i].start == steps[i - 1].end and steps[i].from == steps[i - 1].to
+// Each entry starts when and where the one before it ends, so the hoist is always in one place.
+pub spec fn is_unbroken(entries: [Entry]) -> Bool {
+  every i in 1..entries.size {
+    entries[i].start == entries[i - 1].end and entries[i].from == entries[i - 1].to
   }
 }
 
 // Accounts for every moment of one cycle. The hoist travels as soon as it's free, and then waits.
-pub fn steps(line: Line, interval: Fraction) -> List<Step> {
+pub fn entries(line: Line, interval: Fraction) -> List<Entry> {
   require interval.numerator > 0
   proved require is_safe(line, interval.exact())
 
-  claim every step in result { step.is_true_to(line, interval) }
+  claim every entry in result { entry.is_true_to(line, interval) }
   claim is_unbroken(result)
 
   // It takes exactly one interval, and leaves the hoist where it began.
@@ -72,19 +72,19 @@ pub fn steps(line: Line, interval: Fraction) -> List<Step> {
   claim result[result.size - 1].end == interval and result[result.size - 1].to == result[0].from
 
   // It has each move once.
-  claim result.count(step => step.action is :carry(_)) == line.moves.size
+  claim result.count(entry => entry.action is :carry(_)) == line.moves.size
   claim every move in 0..line.moves.size {
-    any step in result { step.action is :carry(job) and job.move == move }
+    any entry in result { entry.action is :carry(job) and job.move == move }
   }
 
   cycle = jobs(line, interval)
-  var all = List<Step>()
+  var all = List<Entry>()
   for at, job in cycle {
-    invariant every step in all { step.is_true_to(line, interval) }
+    invariant every entry in all { entry.is_true_to(line, interval) }
     invariant is_unbroken(all) and (all.size == 0) == (at == 0)
-    invariant all.count(step => step.action is :carry(_)) == at
+    invariant all.count(entry => entry.action is :carry(_)) == at
     invariant every done in 0..at {
-      any step in all { step.action == :carry(cycle[done]) }
+      any entry in all { entry.action == :carry(cycle[done]) }
     }
 
     invariant if all.last() is some(last) {
@@ -94,7 +94,7 @@ pub fn steps(line: Line, interval: Fraction) -> List<Step> {
     }
 
     (station, until) = pickup(line, interval, cycle, at + 1)
-    all.append(steps_for(line, job, station, until))
+    all.append(entries_for(line, job, station, until))
   }
 
   all
@@ -107,21 +107,21 @@ fn pickup(line: Line, interval: Fraction, cycle: [Job], at: Size) -> (Size, Frac
 }
 
 // Does the job, and then has the hoist at `station` by `until`.
-fn steps_for(line: Line, job: Job, station: Size, until: Fraction) -> List<Step> {
+fn entries_for(line: Line, job: Job, station: Size, until: Fraction) -> List<Entry> {
   move = line.moves[job.move]
   set_down = job.start.plus(move.end - move.start)
   arrival = set_down.plus(line.empty_times[move.to][station])
-  var all: List<Step> = [
-    Step { action: :carry(job), from: move.from, to: move.to, start: job.start, end: set_down },
+  var all: List<Entry> = [
+    Entry { action: :carry(job), from: move.from, to: move.to, start: job.start, end: set_down },
   ]
 
   if move.to != station {
-    all.push(Step { action: :travel, from: move.to, to: station, start: set_down, end: arrival })
+    all.push(Entry { action: :travel, from: move.to, to: station, start: set_down, end: arrival })
   }
 
   // These share a denominator, which may be too large to multiply by.
   if arrival.numerator < until.numerator {
-    all.push(Step { action: :wait, from: station, to: station, start: arrival, end: until })
+    all.push(Entry { action: :wait, from: station, to: station, start: arrival, end: until })
   }
 
   all
