@@ -2,6 +2,8 @@
 //
 // Each pair of moves, and each pair of soaks in one tank, rules out a run of lags between two
 // launches. An interval is forbidden if any whole multiple of it falls in such a run.
+part proofs/intervals
+
 import ./fraction { Fraction, Rational, exactly, whole }
 import ./line { Line }
 import ./safety { hoist_clashes, is_safe, is_safe_lag, tank_clashes }
@@ -86,16 +88,6 @@ pub fn first_in_steps(ranges: [Range], step: i128) -> i128 {
   panic("the last range has no end")
 }
 
-proof fn later_ranges_start_later(ranges: [Range], at: Int, end: Int) {
-  require are_rising(ranges), 0 <= at < end <= ranges.size
-  decreases end
-  claim every later in at..end {
-    not ranges[later].from.exact().is_below(ranges[at].from.exact())
-  }
-
-  if at + 1 < end { later_ranges_start_later(ranges, at, end - 1) }
-}
-
 fn gaps_after(forbidden: Spans) -> List<Range> {
   proved require forbidden.has(exactly(0))
   claim are_rising(result)
@@ -165,22 +157,6 @@ spec fn has_multiple(lags: Spans, interval: Rational, most_cycles: Int) -> Bool 
 
   most_cycles >= 1
     and (lags.has(interval.times(most_cycles)) or has_multiple(lags, interval, most_cycles - 1))
-}
-
-proof fn first_span_has(set: Spans, time: Rational) {
-  require set.has(exactly(0)), time.numerator >= 0, time.is_below(set.items[0].high.exact())
-  claim set.has(time)
-}
-
-proof fn far_multiples_are_free(lags: Spans, interval: Rational, far: Int) {
-  require lags.items.size > 0, far > 0, interval.numerator >= 0
-  require not interval.is_below(lags.items[lags.items.size - 1].high.exact().divided_by(far))
-  claim every cycles: Int {
-    if cycles >= far { not lags.has(interval.times(cycles)) }
-  } by {
-    longest = lags.items[lags.items.size - 1].high.exact()
-    fraction.dividing_undoes_multiplying(longest, interval, far)
-  }
 }
 
 fn forbidden_lags(line: Line) -> Spans {

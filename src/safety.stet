@@ -2,6 +2,8 @@
 // the line's data, so that a slip in one of its helpers can't change both the code and the claim.
 //
 // Each rule compares two baskets, of which the second is launched `lag` after the first.
+part proofs/safety
+
 import ./fraction { Rational, exactly }
 import ./line { Line }
 
@@ -45,11 +47,6 @@ pub spec fn permits(line: Line, ticks: Rational) -> Bool {
   ticks.numerator > 0 and is_safe(line, ticks.times(line.parts))
 }
 
-pub proof fn safe_at(line: Line, interval: Rational, cycles: Int) {
-  require is_safe(line, interval), 1 <= cycles <= Int.max_value()
-  claim is_safe_lag(line, interval.times(cycles))
-}
-
 // The rule for tanks again, with instants in place of lags, as a check on the definitions above.
 pub proof fn no_tank_holds_two(line: Line, interval: Rational, a: Visit, b: Visit, now: Rational) {
   require is_safe(line, interval)
@@ -61,23 +58,6 @@ pub proof fn no_tank_holds_two(line: Line, interval: Rational, a: Visit, b: Visi
     sharing_is_a_clash(line, interval, earlier, later, now)
     safe_at(line, interval, later.basket - earlier.basket)
   }
-}
-
-proof fn sharing_is_a_clash(line: Line, interval: Rational, a: Visit, b: Visit, now: Rational) {
-  require a.is_under_way(line, interval, now), b.is_under_way(line, interval, now)
-  require line.moves[a.soak].to == line.moves[b.soak].to, a.basket < b.basket
-  claim tank_clashes(line, a.soak, b.soak, interval.times(b.basket - a.basket))
-
-  moves = line.moves
-  a_launch = interval.times(a.basket)
-  b_launch = interval.times(b.basket)
-
-  // The later basket arrives by `now`, and so by the time that the earlier one leaves.
-  fraction.below_chains(
-    b_launch.plus(moves[b.soak].end),
-    now,
-    a_launch.plus(moves[a.soak + 1].start),
-  )
 }
 
 // One soak of the basket that's launched `basket` cycles after the first.
