@@ -1,6 +1,7 @@
 // Puts a recipe to the search, as gaps and rules between its moves.
 part proofs/constraints
 
+import ./clash { Resource }
 import ./fraction { Positive, Rational, exactly }
 import ./line { Line }
 import ./problem { Problem, Rule }
@@ -118,9 +119,7 @@ fn turnaround_gap(recipe: Recipe, soak: Size) -> Gap {
   require soak < recipe.most.size
   claim is_needed(result, recipe)
 
-  rule = tank_rule(recipe, soak, soak)
-
-  rule.older_leads(1)
+  rule_for(recipe, :tank, soak, soak).older_leads(1)
 }
 
 // Only an older basket's later move or soak can clash with a newer one's. The search is quickest
@@ -132,33 +131,43 @@ fn rules_for(recipe: Recipe) -> List<Rule> {
   var rules = List<Rule>()
   for older in 0..recipe.most.size {
     for newer in 0..older {
-      if moves[older].to == moves[newer].to { rules.push(tank_rule(recipe, older, newer)) }
+      if moves[older].to == moves[newer].to { rules.push(rule_for(recipe, :tank, older, newer)) }
     }
   }
 
   for newer in reverse 0..moves.size {
-    for older in newer..moves.size { rules.push(hoist_rule(recipe, older, newer)) }
+    for older in newer..moves.size { rules.push(rule_for(recipe, :hoist, older, newer)) }
   }
 
   rules
 }
 
-fn hoist_rule(recipe: Recipe, older: Size, newer: Size) -> Rule {
+// `older` and `newer` are moves for the hoist, and soaks for a tank.
+fn rule_for(recipe: Recipe, over: Resource, older: Size, newer: Size) -> Rule {
   require older < recipe.line.moves.size, newer < recipe.line.moves.size
-  claim is_binding(result, recipe)
-
-  line = recipe.line
-  rule = Rule {
-    older_first: hoist_gap(line, older, newer),
-    newer_first: hoist_gap(line, newer, older),
+  require if over is :tank {
+    max(older, newer) < recipe.most.size
+      and recipe.line.moves[older].to == recipe.line.moves[newer].to
   }
 
+  claim is_binding(result, recipe)
+
+  line = recipe.line.value
+  (older_first, newer_first) = match over {
+    :hoist => (hoist_gap(line, older, newer), hoist_gap(line, newer, older))
+    :tank => (tank_gap(line, older, newer), tank_gap(line, newer, older))
+  }
+
+  rule = Rule { older_first, newer_first }
   prove every other: Line {
     every lag: Rational {
       if recipe.allows(other) and safety.is_safe_lag(other, lag) { is_clear(rule, other, lag) }
     }
   } by {
-    prove not hoist_clashes(other, older, newer, lag)
+    match over {
+      :hoist => hoist_rule_is_clear(rule, recipe, other, lag, older, newer)
+      :tank => tank_rule_is_clear(rule, recipe, other, lag, older, newer)
+    }
   }
 
   proof binding_on_every_line(rule, recipe)
@@ -168,34 +177,6 @@ fn hoist_rule(recipe: Recipe, older: Size, newer: Size) -> Rule {
 // The hoist finishes one move, and travels empty to the other.
 fn hoist_gap(line: Line, from: Size, to: Size) -> Gap {
   Gap { from, to, ticks: Int(line.moves[from].length() + line.travel(from, to)) }
-}
-
-fn tank_rule(recipe: Recipe, older: Size, newer: Size) -> Rule {
-  require older < recipe.most.size, newer < recipe.most.size
-  require recipe.line.moves[older].to == recipe.line.moves[newer].to
-  claim is_binding(result, recipe)
-
-  line = recipe.line
-  rule = Rule {
-    older_first: tank_gap(line, older, newer),
-    newer_first: tank_gap(line, newer, older),
-  }
-
-  prove every other: Line {
-    every lag: Rational {
-      if recipe.allows(other) and safety.is_safe_lag(other, lag) { is_clear(rule, other, lag) }
-    }
-  } by {
-    prove not tank_clashes(other, older, newer, lag)
-    prove not hoist_clashes(other, older + 1, newer, lag)
-    prove not hoist_clashes(other, older, newer + 1, lag)
-    (a, b) = (other.moves[older + 1], other.moves[newer + 1])
-    prove rule.older_first.ticks * other.parts == a.end - a.start
-    prove rule.newer_first.ticks * other.parts == b.end - b.start
-  }
-
-  proof binding_on_every_line(rule, recipe)
-  rule
 }
 
 // The hoist has one hook, so the move out of one soak ends before the move into the other starts.

@@ -51,7 +51,7 @@ pub fn Fraction.round_up(self, step: i128) -> i128 {
       not other.is_below(exactly(result))
     }
   } by {
-    no_step_between(other, result / step, step)
+    next_step_is_no_later(other, result - step, step)
   }
 
   count = (@ceiling() - 1).floor_div(step) + 1

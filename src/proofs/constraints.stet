@@ -16,6 +16,45 @@ spec fn is_clear(rule: Rule, line: Line, lag: Rational) -> Bool {
       and fraction.exactly(spare(newer, line)).is_below(lag))
 }
 
+proof fn hoist_rule_is_clear(
+  rule: Rule,
+  recipe: Recipe,
+  line: Line,
+  lag: Rational,
+  older: Size,
+  newer: Size,
+) {
+  require recipe.allows(line), safety.is_safe_lag(line, lag), max(older, newer) < line.moves.size
+  require rule.older_first == hoist_gap(recipe.line, older, newer)
+  require rule.newer_first == hoist_gap(recipe.line, newer, older)
+  claim is_clear(rule, line, lag)
+
+  prove not hoist_clashes(line, older, newer, lag)
+}
+
+proof fn tank_rule_is_clear(
+  rule: Rule,
+  recipe: Recipe,
+  line: Line,
+  lag: Rational,
+  older: Size,
+  newer: Size,
+) {
+  require recipe.allows(line), safety.is_safe_lag(line, lag), max(older, newer) < recipe.most.size
+  require line.moves[older].to == line.moves[newer].to
+  require rule.older_first == tank_gap(recipe.line, older, newer)
+  require rule.newer_first == tank_gap(recipe.line, newer, older)
+  claim is_clear(rule, line, lag)
+
+  prove not tank_clashes(line, older, newer, lag)
+  prove not hoist_clashes(line, older + 1, newer, lag)
+  prove not hoist_clashes(line, older, newer + 1, lag)
+
+  (a, b) = (line.moves[older + 1], line.moves[newer + 1])
+  prove rule.older_first.ticks * line.parts == a.end - a.start
+  prove rule.newer_first.ticks * line.parts == b.end - b.start
+}
+
 proof fn needed_by_every_line(gap: Gap, recipe: Recipe) {
   require gap.from < recipe.line.moves.size, gap.to < recipe.line.moves.size, gap.cycles == 0
   require every other: Line {

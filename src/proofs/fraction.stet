@@ -29,8 +29,3 @@ pub proof fn next_step_is_no_later(time: Rational, ticks: Int, step: Int) {
   require time.is_in_steps(step), exactly(ticks).is_in_steps(step), exactly(ticks).is_below(time)
   claim not time.is_below(exactly(ticks + step))
 }
-
-proof fn no_step_between(time: Rational, count: Int, step: Int) {
-  require time.is_in_steps(step), exactly((count - 1) * step).is_below(time)
-  claim not time.is_below(exactly(count * step))
-}
