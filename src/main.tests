@@ -1,36 +1,18 @@
 // These tests run the real main on a simulated machine.
 import server/scenarios { CommandResult, run_command, start_command }
+import ./command/fixtures {
+  evenly_spaced, four_laps, like_tanks, long_file, rinse, rinse_with, round_trip, shared_rinse,
+  twelve_tanks, uphill, widest_window, windows,
+}
 import ./fraction { whole }
 import ./model
 import ./sample_files { SampleFile }
-
-const rinse: [u8] = embed "../examples/rinse.txt"
-const shared_rinse: [u8] = embed "../examples/shared-rinse.txt"
-const windows: [u8] = embed "../examples/windows.txt"
-
-// No empty trip takes as long as the trip back, and the route returns to Rinse.
-const uphill = """
-  load In
-  move 5
-  soak Rinse 10
-  move 6
-  soak Etch 30
-  move 7
-  soak Rinse 12
-  move 8
-  unload Out
-  empty In Rinse Etch Out
-  In    0  1     2    3
-  Rinse 4  0     1    2
-  Etch  5  3     0    1
-  Out   7  5     2.5  0
-  """
 
 fn with_tool(scene: fn()) {
   scenarios.run(
     main,
     autostart: false,
-    files: [("rinse", rinse.utf8_lossy()), ("uphill", uphill), ("windows", windows.utf8_lossy())],
+    files: [("rinse", rinse), ("uphill", uphill), ("windows", windows)],
     scene,
   )
 }
@@ -43,7 +25,7 @@ fn refused(message: Str) -> CommandResult {
 
 test "prints the permitted ranges, the shortest cycle and the hoist's moves" with scenarios {
   with_tool(() => {
-    expect run_command("", input: shared_rinse.utf8_lossy()) == CommandResult {
+    expect run_command("", input: shared_rinse) == CommandResult {
       stdout: """
         Permitted intervals:
           102 2/3 to 103
@@ -164,7 +146,7 @@ test "an empty trip takes the time of its own direction" with scenarios {
 }
 
 test "a clash may be several cycles apart" with scenarios {
-  input = rinse.utf8_lossy().replace("Etch 20", "Etch 40")
+  input = rinse.replace("Etch 20", "Etch 40")
   with_tool(() => {
     expect run_command("-i 66", input: input) == forbidden("""
       An interval of 66 is forbidden.
@@ -238,9 +220,6 @@ test "bad input exits with 2" with scenarios {
     )
   })
 }
-
-// The three-tank line, with some of its text replaced.
-fn rinse_with(part: Str, replacement: Str) -> Text { rinse.utf8_lossy().replace(part, replacement) }
 
 test "a comment that would swallow a soak and a move is bad input" with scenarios {
   etch = "\nsoak   Etch 20\nmove   6"
@@ -320,20 +299,6 @@ test "an interval at which two moves touch, or nearly do, gets a true verdict" (
   lag = (moves[picks.0 % moves.size].end - moves[picks.1 % moves.size].start).abs()
   interval = Fraction { numerator: max(7 * lag + nudge, 1), denominator: 7 * cycles }
   with_tool(() => expect_verdict(file, interval))
-}
-
-// Twelve tanks and a quick hoist.
-fn long_file() -> Text {
-  var input = "load S0\n"
-  for tank in 1..=12 { input.add("move 1\nsoak S{tank} {40 + tank * tank % 13}\n") }
-  input.add("move 1\nunload S0\nempty {List.filled_by(13, station => "S{station}").join(" ")}\n")
-  for from in 0..13 {
-    times =
-      List.filled_by(13, to => if to < from { "0.5" } else if to > from { "0.25" } else { "0" })
-    input.add("S{from} {times.join(" ")}\n")
-  }
-
-  input
 }
 
 // Generated lines seldom have more than a few ranges.
@@ -470,7 +435,7 @@ test "an interval above the shortest cycle may have no choice" with scenarios {
 }
 
 test "a most below its least is bad input" with scenarios {
-  input = windows.utf8_lossy().lines()[2..].join("\n").replace("45 to 60", "45 to 44")
+  input = windows.lines()[2..].join("\n").replace("45 to 60", "45 to 44")
   with_tool(() => {
     expect run_command("", input: input)
       == refused("line 7: a soak's most can't be below its least")
@@ -494,13 +459,7 @@ test "each visit to a tank has its own window" with scenarios {
     soak Seal 55 to 70
     move 7
     unload Dock
-    empty Dock Clean Rinse Etch Neutral Seal
-    Dock 0 1 2 3 4 5
-    Clean 1 0 1 2 3 4
-    Rinse 2 1 0 1 2 3
-    Etch 3 2 1 0 1 2
-    Neutral 4 3 2 1 0 1
-    Seal 5 4 3 2 1 0
+    {evenly_spaced("Dock Clean Rinse Etch Neutral Seal", "1")}
     """
   with_tool(() => {
     expect run_command("", input: input) == CommandResult {
@@ -562,13 +521,7 @@ test "a tie goes to the least total soak time" with scenarios {
     soak D 5 to 25
     move 3
     unload Out
-    empty In A B C D Out
-    In 0 1 2 3 4 5
-    A 1 0 1 2 3 4
-    B 2 1 0 1 2 3
-    C 3 2 1 0 1 2
-    D 4 3 2 1 0 1
-    Out 5 4 3 2 1 0
+    {evenly_spaced("In A B C D Out", "1")}
     """
   with_tool(() => {
     expect run_command("", input: input) == CommandResult {
@@ -622,13 +575,7 @@ test "a tie in the total goes to the shortest early soaks" with scenarios {
     soak D 35 to 45
     move 3
     unload Out
-    empty In A B C D Out
-    In 0 1 2 3 4 5
-    A 1 0 1 2 3 4
-    B 2 1 0 1 2 3
-    C 3 2 1 0 1 2
-    D 4 3 2 1 0 1
-    Out 5 4 3 2 1 0
+    {evenly_spaced("In A B C D Out", "1")}
     """
   with_tool(() => {
     expect run_command("", input: input) == CommandResult {
@@ -669,50 +616,6 @@ test "a tie in the total goes to the shortest early soaks" with scenarios {
     }
   })
 }
-
-const twelve_tanks = """
-  load Dock
-  move 17
-  soak T1 300 to 330
-  move 17
-  soak T2 180
-  move 17
-  soak T3 120
-  move 17
-  soak T4 45
-  move 17
-  soak T5 300 to 330
-  move 17
-  soak T6 45 to 75
-  move 17
-  soak T7 300 to 330
-  move 17
-  soak T8 120 to 240
-  move 17
-  soak T9 60
-  move 17
-  soak T10 300 to 600
-  move 17
-  soak T11 180
-  move 17
-  soak T12 120 to 150
-  move 39
-  unload Dock
-  empty Dock T1 T2 T3 T4 T5 T6 T7 T8 T9 T10 T11 T12
-  Dock 0 2 4 6 8 10 12 14 16 18 20 22 24
-  T1 2 0 2 4 6 8 10 12 14 16 18 20 22
-  T2 4 2 0 2 4 6 8 10 12 14 16 18 20
-  T3 6 4 2 0 2 4 6 8 10 12 14 16 18
-  T4 8 6 4 2 0 2 4 6 8 10 12 14 16
-  T5 10 8 6 4 2 0 2 4 6 8 10 12 14
-  T6 12 10 8 6 4 2 0 2 4 6 8 10 12
-  T7 14 12 10 8 6 4 2 0 2 4 6 8 10
-  T8 16 14 12 10 8 6 4 2 0 2 4 6 8
-  T9 18 16 14 12 10 8 6 4 2 0 2 4 6
-  T10 20 18 16 14 12 10 8 6 4 2 0 2 4
-  T11 22 20 18 16 14 12 10 8 6 4 2 0 2
-  T12 24 22 20 18 16 14 12 10 8 6 4 2 0
-  """
 
 test "twelve tanks get soaks in thirds" with scenarios {
   with_tool(() => {
@@ -814,21 +717,6 @@ test "a soak is chosen as finely as the interval is written" with scenarios {
   })
 }
 
-const widest_window = """
-  load A
-  move 0.000001
-  soak T 0 to 499999999
-  move 0.000001
-  soak U 500000000 to 500000000.999997
-  move 0.000001
-  unload B
-  empty A T U B
-  A 0 0 0 0
-  T 1000000000 0 0 0
-  U 1000000000 1000000000 0 0
-  B 1000000000 1000000000 1000000000 0
-  """
-
 test "the widest window and the finest fraction don't overflow" with scenarios {
   input = widest_window
   part = "9223372036854775806/9223372036854775807"
@@ -904,13 +792,7 @@ test "a cycle in thirds is brought up to a tenth" with scenarios {
     soak Seal 40
     move 3
     unload Out
-    empty In Clean Rinse Etch Seal Out
-    In 0 1 2 3 4 5
-    Clean 1 0 1 2 3 4
-    Rinse 2 1 0 1 2 3
-    Etch 3 2 1 0 1 2
-    Seal 4 3 2 1 0 1
-    Out 5 4 3 2 1 0
+    {evenly_spaced("In Clean Rinse Etch Seal Out", "1")}
     """
   with_tool(() => {
     expect run_command("--step 0.1", input: input) == CommandResult {
@@ -1095,19 +977,19 @@ fn expect_setting(input: Str, step: Str, shortest: Str, to_set: Str) {
 
 test "a forbidden number of steps is passed over" with scenarios {
   with_tool(() => {
-    expect_setting(rinse.utf8_lossy(), "103", "89", "103")
-    expect_setting(rinse.utf8_lossy(), "103.000001", "89", "206.000002")
-    expect_setting(rinse.utf8_lossy(), "35", "89", "140")
-    expect_setting(shared_rinse.utf8_lossy(), "2", "102 2/3", "112")
-    expect_setting(shared_rinse.utf8_lossy(), "5", "102 2/3", "200")
+    expect_setting(rinse, "103", "89", "103")
+    expect_setting(rinse, "103.000001", "89", "206.000002")
+    expect_setting(rinse, "35", "89", "140")
+    expect_setting(shared_rinse, "2", "102 2/3", "112")
+    expect_setting(shared_rinse, "5", "102 2/3", "200")
   })
 }
 
 test "with windows, a number of steps is passed over only if no soaks permit it" with scenarios {
   with_tool(() => {
-    expect_setting(windows.utf8_lossy(), "17", "74", "102")   // No soaks permit 85.
-    expect_setting(windows.utf8_lossy(), "22.5", "74", "90")  // Those for 74 don't permit 90.
-    expect_setting(windows.utf8_lossy(), "35", "74", "105")   // The least soaks don't permit 105.
+    expect_setting(windows, "17", "74", "102")   // No soaks permit 85.
+    expect_setting(windows, "22.5", "74", "90")  // Those for 74 don't permit 90.
+    expect_setting(windows, "35", "74", "105")   // The least soaks don't permit 105.
   })
 }
 
@@ -1139,24 +1021,6 @@ test "a generated file gets the first number of steps that has no clash" (
   })
 }
 
-// Twenty like tanks in a row, with times in tenths. Each soak may run 25% longer.
-fn like_tanks(move: Int, hop: Int, soak: Int) -> Text {
-  var text = "load S0\n"
-  for tank in 1..=20 {
-    text.add("move {tenths(move)}\nsoak S{tank} {tenths(soak)} to {tenths(soak * 5 / 4)}\n")
-  }
-
-  text.add("move {tenths(move)}\nunload S21\n")
-  text.add("empty {List.filled_by(22, station => "S{station}").join(" ")}\n")
-  for from in 0..22 {
-    text.add("S{from} {List.filled_by(22, to => tenths(hop * (to - from).abs())).join(" ")}\n")
-  }
-
-  text
-}
-
-fn tenths(count: Int) -> Text { "{count / 10}.{count % 10}" }
-
 // The last column of the table of chosen soaks.
 fn chosen_soaks(options: Str, input: Str) -> Text {
   rows = run_command(options, input: input).stdout.lines().map(row => "{row}")
@@ -1168,35 +1032,15 @@ fn chosen_soaks(options: Str, input: Str) -> Text {
 test "a busy line of like tanks gets the best soaks" with scenarios {
   set_time_limit(120s)
   with_tool(() => {
-    expect chosen_soaks("", like_tanks(200, 0, 2800))
+    expect chosen_soaks("", like_tanks(move: "20", hop: "0", soak: "280"))
       == "280 280 280 280 280 280 300 280 280 280 " + "280 280 280 300 280 280 280 280 280 280"
-    expect chosen_soaks("--step 5", like_tanks(250, 10, 4700))
+    expect chosen_soaks("--step 5", like_tanks(move: "25", hop: "1", soak: "470"))
       == "532 533 533 533 533 533 533 533 533 533 " + "533 533 533 533 533 533 533 533 533 533"
-    expect chosen_soaks("--interval 480", like_tanks(200, 5, 3600))
+    expect chosen_soaks("--interval 480", like_tanks(move: "20", hop: "0.5", soak: "360"))
       == "360 437 439 370.5 439 439 370.5 368.5 360 368.5 "
         + "439 439 370.5 439 439 411.5 439 439 381.5 439"
   })
 }
-
-// The route returns to Rinse and to its dock, and a trip back takes twice as long.
-const round_trip = """
-  load Dock
-  move 5
-  soak Clean 40
-  move 5
-  soak Rinse 10
-  move 5
-  soak Etch 55
-  move 6
-  soak Rinse 15
-  move 9
-  unload Dock
-  empty Dock Clean Rinse Etch
-  Dock 0 1 2 3
-  Clean 2 0 1 2
-  Rinse 4 2 0 1
-  Etch 6 4 2 0
-  """
 
 test "a route may return to a tank and to its dock, with slower trips back" with scenarios {
   with_tool(() => {
@@ -1276,11 +1120,7 @@ test "a window with no room still gets the table of soaks, and a soak may be 0" 
     soak Rinse 30 to 30
     move 4
     unload Out
-    empty In Dip Rinse Out
-    In 0 1 2 3
-    Dip 1 0 1 2
-    Rinse 2 1 0 1
-    Out 3 2 1 0
+    {evenly_spaced("In Dip Rinse Out", "1")}
     """
   with_tool(() => {
     expect run_command("", input: input) == CommandResult {
@@ -1350,30 +1190,6 @@ test "a loaded move that beats the empty trip is bad input" with scenarios {
       "line 8: empty travel from Rinse to Dock takes 9, but the hoist could get there in 4 by way of move 2"
     )
   })
-}
-
-// Four laps of 16 tanks, with a window on each soak in T8.
-fn four_laps(soak_40: Str) -> Text {
-  var text = "load Dock\n"
-  for soak in 1..=64 {
-    tank = (soak - 1) % 16 + 1
-    time = if soak == 40 { soak_40 } else if tank == 8 { "20 to 30" } else { "20" }
-    text.add("move 2\nsoak T{tank} {time}\n")
-  }
-
-  stations = List.filled_by(17, at => if at == 0 { "Dock" } else { "T{at}" })
-  "{text}move 2\nunload Dock\n{travel_table(stations, (_, _) => 1_000_000)}"
-}
-
-// The table of empty travel times, given the ticks from one station to another.
-fn travel_table(stations: [Text], ticks: fn(Int, Int) -> Int) -> Text {
-  var text = "empty {stations.join(" ")}\n"
-  for from, name in stations {
-    row = List.filled_by(stations.size, to => if to == from { 0 } else { ticks(from, to) })
-    text.add("{name} {row.map(time => model.written(time)).join(" ")}\n")
-  }
-
-  text
 }
 
 test "a line with too many moves for tours still gets its cycle to set" with scenarios {
