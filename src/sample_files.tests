@@ -13,6 +13,9 @@ pub table Scale | ticks: Int {
   huge          | 3_499_999_999_999  // The longest route then comes near the limit.
 }
 
+// Takes a generated time to just below a boundary, or onto it, or just above it.
+pub type Nudge = Int where -1 <= it <= 1
+
 type Turn = Int where 0 <= it <= 5
 
 pub data SampleFile {
