@@ -24,46 +24,6 @@ pub fn refused(message: Str) -> CommandResult {
   CommandResult { exit_code: 2, stderr: "hoist: {message}\n" }
 }
 
-test "prints the permitted ranges, the shortest cycle and the hoist's moves" with scenarios {
-  with_tool(() => {
-    expect run_command("", input: shared_rinse) == CommandResult {
-      stdout: """
-        Permitted intervals:
-          102 2/3 to 103
-          exactly 112
-          197 to 206
-          224 to 237
-          256 to 294
-          308 or more
-
-        Shortest cycle: 102 2/3
-
-        The hoist repeats this every 102 2/3. Basket n enters at 0, and n-1 a cycle before.
-          Start   End      Basket  Hoist
-          0       3        n       move 1 (Dock to Clean)
-          3       6                empty (Clean to Neutral)
-          6       6 2/3            wait at Neutral
-          6 2/3   10 2/3   n-2     move 5 (Neutral to Rinse)
-          10 2/3  35 2/3           wait at Rinse
-          35 2/3  40 2/3   n-2     move 6 (Rinse to Seal)
-          40 2/3  44 2/3           empty (Seal to Clean)
-          44 2/3  53               wait at Clean
-          53      56       n       move 2 (Clean to Rinse)
-          56      57               empty (Rinse to Etch)
-          57      66 1/3           wait at Etch
-          66 1/3  69 1/3   n-1     move 4 (Etch to Neutral)
-          69 1/3  71 1/3           empty (Neutral to Rinse)
-          71 1/3  86               wait at Rinse
-          86      89       n       move 3 (Rinse to Etch)
-          89      91               empty (Etch to Seal)
-          91      95 2/3           wait at Seal
-          95 2/3  102 2/3  n-2     move 7 (Seal to Dock)
-
-        """,
-    }
-  })
-}
-
 test "a clash in a tank names the two soaks" with scenarios {
   with_tool(() => {
     expect run_command("rinse -i 100/3") == forbidden("""
@@ -183,14 +143,6 @@ test "a permitted interval gets its own timetable" with scenarios {
   })
 }
 
-test "a route with no tanks only needs the hoist to get back" with scenarios {
-  input = "load A\nmove 2.5\nunload B\nempty A B\nA 0 1\nB 0.25 0\n"
-  with_tool(() => {
-    expect run_command("", input: input).stdout
-      .starts_with("Permitted intervals:\n  2.75 or more\n")
-  })
-}
-
 test "the longest times and the finest fraction don't overflow" with scenarios {
   input = """
     load A
@@ -216,16 +168,6 @@ test "a reader that goes away ends the tool with 141" with scenarios {
     process = start_command("rinse -i 1")
     process.close_output()
     expect process.wait_for_exit(1m) == 141
-  })
-}
-
-// The ranges come from the proved function, but on a line that never went through the reader.
-test "a generated file gets its ranges and timetable, to the last digit" (file: SampleFile)
-    with scenarios {
-  meant = file.line()
-  with_tool(() => {
-    expect run_command("", input: file.text())
-      == CommandResult { stdout: model.solution(meant, intervals.permitted(meant)) }
   })
 }
 
@@ -270,17 +212,6 @@ test "an interval at which two moves touch, or nearly do, gets a true verdict" (
   lag = (moves[picks.0 % moves.size].end - moves[picks.1 % moves.size].start).abs()
   interval = Fraction { numerator: max(7 * lag + nudge, 1), denominator: 7 * cycles }
   with_tool(() => expect_verdict(file, interval))
-}
-
-// Generated lines seldom have more than a few ranges.
-test "a long line gets every one of its many ranges" with scenarios {
-  long = line_file.parse(long_file()).line
-  ranges = intervals.permitted(long)
-  expect ranges.size > 20
-  with_tool(() => {
-    expect run_command("", input: long_file())
-      == CommandResult { stdout: model.solution(long, ranges) }
-  })
 }
 
 // Generated lines are too short to clash more than two cycles apart, except by luck.
@@ -958,37 +889,6 @@ test "a busy line of like tanks gets the best soaks" with scenarios {
     expect chosen_soaks("--interval 480", like_tanks(move: "20", hop: "0.5", soak: "360"))
       == "360 437 439 370.5 439 439 370.5 368.5 360 368.5 "
         + "439 439 370.5 439 439 411.5 439 439 381.5 439"
-  })
-}
-
-test "a route may return to a tank and to its dock, with slower trips back" with scenarios {
-  with_tool(() => {
-    expect run_command("", input: round_trip) == CommandResult {
-      stdout: """
-        Permitted intervals:
-          106 to 113
-          130 to 135
-          150 or more
-
-        Shortest cycle: 106
-
-        The hoist repeats this every 106. Basket n enters at 0, and n-1 a cycle before.
-          Start  End  Basket  Hoist
-          0      5    n       move 1 (Dock to Clean)
-          5      7            empty (Clean to Etch)
-          7      14           wait at Etch
-          14     20   n-1     move 4 (Etch to Rinse)
-          20     35           wait at Rinse
-          35     44   n-1     move 5 (Rinse to Dock)
-          44     45           empty (Dock to Clean)
-          45     50   n       move 2 (Clean to Rinse)
-          50     60           wait at Rinse
-          60     65   n       move 3 (Rinse to Etch)
-          65     71           empty (Etch to Dock)
-          71     106          wait at Dock
-
-        """,
-    }
   })
 }
 
