@@ -53,9 +53,14 @@ fn read_step(text: Str) -> Positive {
 }
 
 fn answer_shortest_cycle(recipe: Recipe) -> Answer {
-  // The timetable is for the shortest cycle, and its own soaks permit no shorter one.
+  // The timetable is for the shortest cycle.
   claim before timetable.entries(line, cycle) {
-    is_shortest(recipe, cycle.exact().divided_by(line.parts), none) and every interval: Rational {
+    recipe.allows(line) and is_shortest(recipe, cycle.exact().divided_by(line.parts), none)
+  }
+
+  // Its own soaks are safe at no shorter one.
+  claim before timetable.entries(line, cycle) {
+    every interval: Rational {
       if interval.numerator > 0 and interval.is_below(cycle.exact()) { not is_safe(line, interval) }
     }
   }
@@ -79,7 +84,7 @@ fn answer_step(recipe: Recipe, step: Positive) -> Answer {
   }
 
   claim before timetable.entries(line, to_set) {
-    is_shortest(recipe, to_set.exact().divided_by(line.parts), step)
+    recipe.allows(line) and is_shortest(recipe, to_set.exact().divided_by(line.parts), step)
   }
 
   setting = choice.for_step(recipe, step)
@@ -93,7 +98,7 @@ fn answer_interval(recipe: Recipe, interval: Fraction) -> Answer {
 
   claim result.exit_code == if is_permitted { 0 } else { 1 }
   claim before timetable.entries(line, cycle) {
-    is_between(cycle.exact().divided_by(line.parts), interval, interval)
+    recipe.allows(line) and is_between(cycle.exact().divided_by(line.parts), interval, interval)
   }
 
   match choice.for_interval(recipe, interval) {
