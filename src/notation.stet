@@ -2,7 +2,7 @@
 // share nothing with the code that they judge.
 part proofs/notation
 
-import ./fraction { Rational, exactly }
+import ./fraction { Rational }
 
 pub spec fn is_digits(text: [u8]) -> Bool {
   text.size > 0 and every byte in text { '0' <= byte <= '9' }

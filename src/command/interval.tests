@@ -6,7 +6,7 @@ import ../line_file
 import ../main { forbidden, with_tool }
 import ../model
 import ../sample_files { Nudge, SampleFile }
-import ./fixtures { long_file, rinse, round_trip }
+import ./fixtures { long_file, rinse_with, round_trip }
 
 test "a permitted interval gets its own timetable" with scenarios {
   with_tool(() => {
@@ -153,7 +153,7 @@ test "two moves that only touch lack time to travel, and aren't carried at once"
 }
 
 test "a clash may be several cycles apart" with scenarios {
-  input = rinse.replace("Etch 20", "Etch 40")
+  input = rinse_with("Etch 20", "Etch 40")
   with_tool(() => {
     expect run_command("-i 66", input: input) == forbidden("""
       An interval of 66 is forbidden.

@@ -2,7 +2,7 @@
 import server/scenarios { CommandResult, run_command }
 import ../fraction { whole }
 import ../line_file
-import ../main { forbidden, with_tool }
+import ../main { with_tool }
 import ../model
 import ../sample_files { SampleFile }
 import ./fixtures { evenly_spaced, four_laps, rinse, shared_rinse, twelve_tanks, windows }
