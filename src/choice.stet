@@ -112,6 +112,8 @@ fn search_in_steps(recipe: Recipe, quickest: Choice, step: Positive) -> Choice {
 
   // That's usually permitted, and a search of longer cycles too could lose itself among them.
   if best_between(recipe, whole(rounded), whole(rounded), step) is some(choice) { return choice }
+
+  // The next cycle to try is a whole step later.
   prove every ticks: Rational {
     if ticks.is_in_steps(step) and exactly(rounded).is_below(ticks) {
       not ticks.is_below(exactly(rounded + step))

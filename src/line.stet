@@ -108,6 +108,7 @@ pub fn Line.new(
     }
 
     for index, via in moves {
+      // None of the moves tried so far is a shortcut from here.
       invariant every done in 0..index {
         every to in pickups {
           not is_quicker_loaded(empty_times, before.to, to, moves[done])

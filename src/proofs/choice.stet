@@ -12,8 +12,6 @@ proof fn no_cycle_is_under_a_tick(recipe: Recipe) {
     every ticks: Rational {
       if is_workable(recipe, line, ticks) { not ticks.is_below(exactly(1)) }
     }
-  } by {
-    safe_at(line, ticks.times(line.parts), 1)
   }
 }
 

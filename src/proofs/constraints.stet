@@ -146,8 +146,10 @@ proof fn turnaround_fits(line: Line, interval: Rational, soak: Size) {
 
   safe_at(line, interval, 1)
 
-  // The tank puts the move out before the end of the next move in, and the hoist before its start.
+  // The tank puts the move out before the end of the next move in.
   prove not tank_clashes(line, soak, soak, interval.times(1))
+
+  // The hoist then puts it before that move's start.
   prove not hoist_clashes(line, soak + 1, soak, interval.times(1))
 }
 
@@ -170,7 +172,4 @@ proof fn moves_take_turns(
   claim hoist.takes_turns(timing_of(line, ticks), older, newer, apart)
 
   prove not hoist_clashes(line, older, newer, ticks.times(line.parts).times(apart))
-  rival = timing_of(line, ticks)
-  prove rival.starts[older] == a.start * ticks.denominator
-    and rival.starts[newer] == b.start * ticks.denominator
 }

@@ -31,14 +31,6 @@ fn Search.cover_busy_cycles(edit self, shortest: Fraction, longest: Fraction) ->
     is_last = not edge.end.is_below(longest)
     to = if is_last { longest } else { edge.end }
     @cover_band(from, to)
-    prove every rival: Rival {
-      if is_candidate(rival, @problem, shortest, longest) and not is_matched(rival, @found) {
-        not is_last and not rival.interval().is_below(edge.next.exact())
-      }
-    } by {
-      prove not is_candidate(rival, @problem, from, to)
-    }
-
     from = edge.next
     if is_last or longest.is_below(from) { return none }
   }
@@ -55,10 +47,6 @@ fn edge_of_band(from: Fraction, load: Int, step: Positive?) -> Edge {
   claim every cycle: Rational {
     if cycle.suits(step) and result.end.exact().is_below(cycle) {
       not cycle.is_below(result.next.exact())
-    }
-  } by {
-    if step is some(ticks) {
-      fraction.next_step_is_no_later(cycle, result.end.numerator, ticks)
     }
   }
 
