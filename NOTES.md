@@ -20,20 +20,24 @@ The line:
 - The hoist may arrive at the very moment that its next move starts.
 - A move has to take some time. A soak may be 0, and the basket still occupies the tank for that instant.
 - Neither the load station nor the unload station can also be a tank.
-- A line is refused if the hoist is quicker by way of a loaded move than it is empty. The message
-  names the travel time and the move.
+- If a line is refused because a loaded move beats an empty trip, the message names the trip and the move.
 - Empty travel from a station to itself is 0. The table may have stations that the route doesn't use.
 - Names are case-sensitive, and can't have control characters.
 - A window's two ends are written like any other time in the file, so neither can be a fraction.
+  Windows and fixed soaks may be mixed, and the limit on the whole route counts each soak at its most.
+- A comment runs to the next line feed. The file is refused if more text follows a carriage return,
+  vertical tab, form feed, U+0085, U+2028 or U+2029 within a comment. Spaces, tabs and those six don't
+  count as more text, so Windows line endings work. The message names the line, counted by line feeds.
 
 The options:
 - `--interval` is above 0 and at most 10,000,000,000, with up to 18 decimal places. Each part of a
   fraction is a whole number below 2^63.
+- `--step` is in the file's unit, is written like a time in the file, and is above 0. It can't be used
+  with `--interval`.
 - If an option is given twice, the last one counts, and the first isn't looked at.
 
 What's printed:
 - A time prints as a decimal if 6 places hold it exactly, and otherwise as a mixed number such as `33 1/3`.
 - Moves and soaks are numbered from 1 along the route, and soak 1 follows move 1.
-- Of an interval's clashes, the one shown has the fewest cycles between its baskets, and a tank's
-  comes before the hoist's.
-- In the timetable, the hoist travels empty as soon as it's free, and waits where its next move starts.
+- If a tank and the hoist both clash at the fewest cycles apart, the tank's clash is the one shown.
+- With `--step`, the ranges are left out. Soaks and the timetable's times needn't be whole steps.
